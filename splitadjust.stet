@@ -1,0 +1,3 @@
+// Adjusts live and historical prices for splits and reverse splits.
+
+pub module
