@@ -1,3 +1,8 @@
 // Adjusts live and historical prices for splits and reverse splits.
 
 pub module
+
+import ./factor
+
+pub type Factor = factor.Factor
+pub type Term = factor.Term

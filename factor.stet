@@ -1,0 +1,36 @@
+// Exact ratios of 64-bit integers, by which prices are multiplied.
+import u128
+
+pub type Term = u64 where it >= 1
+
+// A positive ratio in lowest terms, so two factors with the same value are equal.
+pub type Factor { pub readonly numerator: Term, pub readonly denominator: Term }
+
+pub Factor is Equal
+
+pub Factor is Shown {
+  fn text(self) -> Text { "{@numerator}/{@denominator}" }
+}
+
+pub fn Factor.one() -> Factor { Factor { numerator: 1, denominator: 1 } }
+
+pub fn Factor.new(numerator: Term, denominator: Term) -> Factor {
+  common = numerator.gcd(denominator)
+  Factor { numerator: numerator / common, denominator: denominator / common }
+}
+
+pub fn Factor.inverse(self) -> Factor {
+  Factor { numerator: @denominator, denominator: @numerator }
+}
+
+// Returns the exact product, or none if a term of it needs more than 64 bits in lowest terms.
+pub fn Factor.compose(self, other: Factor) -> Factor? {
+  // Both factors are in lowest terms, so only a numerator of one and the denominator of the other
+  // can cancel. Doing that first means that a product only overflows if the answer does.
+  left = Factor(@numerator, other.denominator)
+  right = Factor(other.numerator, @denominator)
+  numerator = u128.mul_wide(left.numerator, right.numerator)
+  denominator = u128.mul_wide(left.denominator, right.denominator)
+  if numerator.high != 0 or denominator.high != 0 { return none }
+  Factor { numerator: numerator.low, denominator: denominator.low }
+}
