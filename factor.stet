@@ -1,6 +1,9 @@
 // Exact ratios of 64-bit integers, by which prices are multiplied.
 import u128
 
+// A price, as a whole number of ticks. It may be zero or negative.
+pub type Ticks = Int
+
 pub type Term = u64 where it >= 1
 
 // A positive ratio in lowest terms, so two factors with the same value are equal.
@@ -33,4 +36,14 @@ pub fn Factor.compose(self, other: Factor) -> Factor? {
   denominator = u128.mul_wide(left.denominator, right.denominator)
   if numerator.high != 0 or denominator.high != 0 { return none }
   Factor { numerator: numerator.low, denominator: denominator.low }
+}
+
+// Multiplies a price by the factor, and rounds half away from zero. Returns none if the answer
+// doesn't fit in 64 bits.
+pub fn Factor.apply(self, price: Ticks) -> Ticks? {
+  product = u128.mul_wide(u64(i128(price).abs()), @numerator)
+  if product.high >= @denominator { return none }
+  (quotient, remainder) = product.high.div_wide(product.low, @denominator)
+  rounded = i128(quotient) + Int(remainder >= @denominator - remainder)
+  Int.of(if price < 0 { -rounded } else { rounded })
 }

@@ -1,5 +1,5 @@
 // A slow and plain version of the spec, in integers of any size. It calls none of the package.
-import big { Nat }
+import big { Integer, Nat }
 
 pub data Exact { numerator: Nat, denominator: Nat }
 
@@ -18,6 +18,12 @@ pub fn Exact.times(self, other: Exact) -> Exact {
 pub fn Exact.lowest_terms(self) -> (u64, u64)? {
   common = @numerator.gcd(@denominator)
   (try quotient(@numerator, common).to_u64(), try quotient(@denominator, common).to_u64())
+}
+
+// Returns none if the rounded price needs more than 64 bits.
+pub fn Exact.adjust(self, price: Int) -> Int? {
+  scaled = Integer.from_int(price).mul(@numerator.to_integer())
+  (try scaled.div_rounded(@denominator.to_integer(), :half_up)).to_int()
 }
 
 fn quotient(a: Nat, b: Nat) -> Nat {

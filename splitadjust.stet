@@ -6,3 +6,4 @@ import ./factor
 
 pub type Factor = factor.Factor
 pub type Term = factor.Term
+pub type Ticks = factor.Ticks
