@@ -13,3 +13,8 @@
 5. A refused split changes nothing, and the refusal says which split it was.
 6. Adjusting never turns prices upside down: a bid stays at or below its ask, and a low at or below its high.
 7. Adjusting a quote never allocates or frees memory.
+
+## Other rules
+- When a split could be refused for several reasons, it gets the first that `Reason` lists. So a repeated split is a `:duplicate` even when the path is full.
+- A split may be dated the greatest Int but not the least, which has no time before it.
+- A 1 for 1 split is accepted, and uses a place in the path.

@@ -1,9 +1,85 @@
 // Adjusts live and historical prices for splits and reverse splits.
+//
+// Keep a PricePath for each instrument, add its splits as they arrive, and pass it raw prices.
 
 pub module
 
-import ./factor
+import ./factor as factors
+import ./periods { Period }
+import ./split as splits
 
-pub type Factor = factor.Factor
-pub type Term = factor.Term
-pub type Ticks = factor.Ticks
+pub type Basis = splits.Basis
+pub type Factor = factors.Factor
+pub type Split = splits.Split
+pub type Term = factors.Term
+pub type Ticks = factors.Ticks
+pub type Time = splits.Time
+
+// One instrument's splits, with room for `capacity` of them in the value itself.
+pub type PricePath<capacity> {
+  pub readonly basis: Basis,
+  pub readonly split_count: Size,
+  slots: [Period; capacity + 1],
+} where split_count <= capacity
+
+// Says which split was refused, and why.
+pub data Refused { split: Split, reason: Reason }
+
+pub type Reason =
+  | invalid          // It has zero shares on one side, or its time is the least Int.
+  | duplicate        // The path has the same ratio at that time already.
+  | conflict(Split)  // The path has this other split at that time.
+  | full
+  | factor_overflow
+
+pub Refused is Shown {
+  fn text(self) -> Text {
+    why = match @reason {
+      :invalid => "it needs shares on both sides, and a time after the earliest"
+      :duplicate => "it has already been added"
+      :conflict(other) => "it conflicts with {other}"
+      :full => "the path's capacity is used up"
+      :factor_overflow => "a composed factor would overflow 64 bits"
+    }
+
+    "refused the split of {@split}: {why}"
+  }
+}
+
+pub fn PricePath.new<capacity>(basis: Basis) -> PricePath<capacity> {
+  PricePath { basis, split_count: 0, slots: [periods.all_time(); capacity + 1] }
+}
+
+fn PricePath.periods<capacity>(self) -> [Period] { @slots[..@split_count + 1] }
+
+fn PricePath.period_at<capacity>(self, time: Time) -> read Period {
+  @slots[periods.find(@periods(), time)]
+}
+
+// Returns the exact factor that a raw price at this time is multiplied by.
+pub fn PricePath.factor_at<capacity>(self, time: Time) -> Factor { @period_at(time).factor }
+
+// Returns a new list of the splits as they were given, with the oldest first.
+pub fn PricePath.splits<capacity>(self) -> List<Split> {
+  List.filled_by(@split_count, i => @slots[@split_count - 1 - i].opening)
+}
+
+// Composes a split onto the path. Splits may arrive in any order. A refusal changes nothing.
+pub fn PricePath.add<capacity>(edit self, split: Split) fails Refused {
+  if not split.is_valid() { fail Refused { split, reason: :invalid } }
+  previous = @period_at(split.effective).opening
+  if previous.effective == split.effective {
+    reason: Reason = if previous.has_ratio_of(split) { :duplicate } else { :conflict(previous) }
+    fail Refused { split, reason }
+  }
+
+  if @split_count == capacity { fail Refused { split, reason: :full } }
+
+  var slots = @slots
+  if not periods.compose_split(@periods(), split, @basis.time(), edit slots[..@split_count + 2]) {
+    fail Refused { split, reason: :factor_overflow }
+  }
+
+  @slots = slots
+  @split_count += 1
+}

@@ -1,0 +1,42 @@
+// The stretches of time between an instrument's splits, each with its composed factor.
+//
+// A list of periods has the newest first, so that a live quote finds its own at once. It ends with
+// the period before every split.
+import ./factor { Factor }
+import ./split { Split, Time }
+
+// A period lasts from the split that opens it until the next one.
+pub data Period { opening: Split, factor: Factor }
+
+// Returns the only period of an instrument that has never split.
+pub fn all_time() -> Period {
+  Period {
+    opening: Split { effective: Int.min_value(), new_shares: 1, old_shares: 1 },
+    factor: Factor.one(),
+  }
+}
+
+// Returns the position of the period that a time is in.
+pub fn find(periods: [Period], time: Time) -> Size {
+  require periods.size >= 1
+
+  var at: Size = 0
+  while at < periods.size - 1 and time < periods[at].opening.effective { at += 1 }
+  at
+}
+
+// Writes to `out` the periods that there are after a new split, which cuts one of them in two and
+// is composed onto their factors. Returns false if a factor would overflow.
+pub fn compose_split(periods: [Period], split: Split, basis: Time, edit out: [Period]) -> Bool {
+  require periods.size >= 1, out.size == periods.size + 1, split.is_valid()
+
+  cut = find(periods, split.effective)
+  for at in 0..out.size {
+    source = periods[if at <= cut { at } else { at - 1 }]
+    opening = if at == cut { split } else { source.opening }
+    factor = source.factor.compose(split.effect(opening.effective, basis)) else return false
+    out[at] = Period { opening, factor }
+  }
+
+  true
+}

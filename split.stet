@@ -1,0 +1,45 @@
+// A split, and what it does to prices.
+import u128
+import ./factor { Factor }
+
+// A time in whatever unit the caller's data uses, such as days or nanoseconds.
+pub type Time = Int
+
+// From `effective` on, each `old_shares` shares trade as `new_shares` shares. A 3 for 1 split has 3
+// new shares and 1 old share. Any numbers are allowed here, so that a feed's bad data gets a
+// refusal and not a panic.
+pub data Split { effective: Time, new_shares: u64, old_shares: u64 }
+
+pub Split is Shown {
+  fn text(self) -> Text { "{@new_shares} for {@old_shares} at time {@effective}" }
+}
+
+// The shares that adjusted prices are for.
+pub type Basis =
+  | original  // Those before every split, so old prices stay as they are and new ones are adjusted.
+  | latest  // Those after every split, including one that has been added but isn't effective yet.
+  | as_of(Time)  // Those that traded at this time.
+
+pub table Basis.time(self) -> Time {
+  :original    => Int.min_value()
+  :latest      => Int.max_value()
+  :as_of(time) => time
+}
+
+// A split needs shares on both sides of its ratio, and some time before it.
+pub fn Split.is_valid(self) -> Bool {
+  @new_shares >= 1 and @old_shares >= 1 and @effective > Int.min_value()
+}
+
+pub fn Split.has_ratio_of(self, other: Split) -> Bool {
+  u128.mul_wide(@new_shares, other.old_shares) == u128.mul_wide(other.new_shares, @old_shares)
+}
+
+// Returns what this split multiplies a price at `time` by, to restate it in the shares at `basis`.
+pub fn Split.effect(self, time: Time, basis: Time) -> Factor {
+  require @is_valid()
+
+  if time < @effective <= basis { return Factor(@old_shares, @new_shares) }
+  if basis < @effective <= time { return Factor(@new_shares, @old_shares) }
+  Factor.one()
+}
