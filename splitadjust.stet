@@ -6,10 +6,12 @@ pub module
 
 import ./factor as factors
 import ./periods { Period }
+import ./prices
 import ./split as splits
 
 pub type Basis = splits.Basis
 pub type Factor = factors.Factor
+pub type Quote = prices.Quote
 pub type Split = splits.Split
 pub type Term = factors.Term
 pub type Ticks = factors.Ticks
@@ -44,6 +46,13 @@ pub Refused is Shown {
 
     "refused the split of {@split}: {why}"
   }
+}
+
+// The adjusted price of the data at this time doesn't fit in 64 bits.
+pub data PriceOverflow { time: Time }
+
+pub PriceOverflow is Shown {
+  fn text(self) -> Text { "an adjusted price at time {@time} would overflow 64 bits" }
 }
 
 pub fn PricePath.new<capacity>(basis: Basis) -> PricePath<capacity> {
@@ -82,4 +91,21 @@ pub fn PricePath.add<capacity>(edit self, split: Split) fails Refused {
 
   @slots = slots
   @split_count += 1
+}
+
+// Restates one raw price, such as a trade's, on the path's basis.
+pub fn PricePath.adjust_price<capacity>(self, time: Time, price: Ticks) -> Ticks
+    fails PriceOverflow {
+  claim never allocates
+  claim never frees
+
+  @period_at(time).factor.apply(price) else fail PriceOverflow { time }
+}
+
+// Restates a raw quote on the path's basis.
+pub fn PricePath.adjust_quote<capacity>(self, quote: Quote) -> Quote fails PriceOverflow {
+  claim never allocates
+  claim never frees
+
+  quote.scaled(@period_at(quote.time).factor) else fail PriceOverflow { time: quote.time }
 }

@@ -123,3 +123,49 @@ test "a path agrees with the model, in any order of splits" (basis: Basis, actio
       == (u64(factor.numerator), u64(factor.denominator))
   }
 }
+
+test "a quote is adjusted for a split from the moment that it's effective" {
+  path = sample_path(:original)
+  expect path.adjust_quote(Quote { time: 9, bid: 299, ask: 301 })
+    == Quote { time: 9, bid: 299, ask: 301 }
+  expect path.adjust_quote(Quote { time: 10, bid: 99, ask: 101 })
+    == Quote { time: 10, bid: 297, ask: 303 }
+}
+
+test "a price is rounded once, and not at each split" {
+  // Rounding 100 / 3 first would give 330.
+  expect sample_path(:latest).adjust_price(0, 100) == 333
+}
+
+test "a quote fails if either side would overflow" {
+  path = sample_path(:original)
+  expect path.adjust_quote(Quote { time: 10, bid: 1, ask: 1 << 62 }) fails PriceOverflow {
+    time: 10,
+  }
+
+  expect path.adjust_quote(Quote { time: 11, bid: -(1 << 62), ask: 1 }) fails PriceOverflow {
+    time: 11,
+  }
+
+  expect path.adjust_price(12, 1 << 62) fails PriceOverflow { time: 12 }
+}
+
+fn path_after(basis: Basis, actions: [Action]) -> PricePath<6> {
+  var path = PricePath<6>(basis)
+  for action in actions { _ = try_add(edit path, action.split()) }
+  path
+}
+
+test "quotes agree with the model" (basis: Basis, actions: List<Action>, bid: Ticks, ask: Ticks) {
+  path = path_after(basis, actions)
+  for time in edges(path.splits()) {
+    factor = model.factor_at(path.splits(), basis, time)
+    expect (some(path.adjust_price(time, bid)) catch _ { none }) == factor.adjust(bid)
+    if factor.adjust(bid) is some(new_bid) and factor.adjust(ask) is some(new_ask) {
+      expect path.adjust_quote(Quote { time, bid, ask })
+        == Quote { time, bid: new_bid, ask: new_ask }
+    } else {
+      expect path.adjust_quote(Quote { time, bid, ask }) fails PriceOverflow { .. }
+    }
+  }
+}
