@@ -3,6 +3,7 @@
 // A list of periods has the newest first, so that a live quote finds its own at once. It ends with
 // the period before every split.
 import ./factor { Factor }
+import ./prices { Bar }
 import ./split { Split, Time }
 
 // A period lasts from the split that opens it until the next one.
@@ -39,4 +40,22 @@ pub fn compose_split(periods: [Period], split: Split, basis: Time, edit out: [Pe
   }
 
   true
+}
+
+// Adjusts bars into `out`. Stops at the first that would overflow, and returns its index.
+pub fn adjust_bars(periods: [Period], bars: [Bar], edit out: [Bar]) -> Size? {
+  require periods.size >= 1, out.size == bars.size
+
+  for index, bar in bars {
+    out[index] = bar.scaled(periods[find(periods, bar.time)].factor) else return index
+  }
+
+  none
+}
+
+// Returns the index of the first bar that would overflow if it were adjusted.
+pub fn find_overflow(periods: [Period], bars: [Bar]) -> Size? {
+  require periods.size >= 1
+
+  bars.find_where(bar => bar.scaled(periods[find(periods, bar.time)].factor) is none)
 }

@@ -9,6 +9,7 @@ import ./periods { Period }
 import ./prices
 import ./split as splits
 
+pub type Bar = prices.Bar
 pub type Basis = splits.Basis
 pub type Factor = factors.Factor
 pub type Quote = prices.Quote
@@ -33,6 +34,7 @@ pub type Reason =
   | conflict(Split)  // The path has this other split at that time.
   | full
   | factor_overflow
+  | history_overflow(BarOverflow)
 
 pub Refused is Shown {
   fn text(self) -> Text {
@@ -42,6 +44,7 @@ pub Refused is Shown {
       :conflict(other) => "it conflicts with {other}"
       :full => "the path's capacity is used up"
       :factor_overflow => "a composed factor would overflow 64 bits"
+      :history_overflow(overflow) => "{overflow}"
     }
 
     "refused the split of {@split}: {why}"
@@ -53,6 +56,13 @@ pub data PriceOverflow { time: Time }
 
 pub PriceOverflow is Shown {
   fn text(self) -> Text { "an adjusted price at time {@time} would overflow 64 bits" }
+}
+
+// An adjusted price of the bar at this index doesn't fit in 64 bits.
+pub data BarOverflow { index: Size }
+
+pub BarOverflow is Shown {
+  fn text(self) -> Text { "an adjusted price of bar {@index} would overflow 64 bits" }
 }
 
 pub fn PricePath.new<capacity>(basis: Basis) -> PricePath<capacity> {
@@ -74,7 +84,10 @@ pub fn PricePath.splits<capacity>(self) -> List<Split> {
 }
 
 // Composes a split onto the path. Splits may arrive in any order. A refusal changes nothing.
-pub fn PricePath.add<capacity>(edit self, split: Split) fails Refused {
+//
+// `history` is the raw bars that have to stay adjustable, so the split is refused if one of them
+// would overflow. A caller that keeps no bars passes `[]`.
+pub fn PricePath.add<capacity>(edit self, split: Split, history: [Bar]) fails Refused {
   if not split.is_valid() { fail Refused { split, reason: :invalid } }
   previous = @period_at(split.effective).opening
   if previous.effective == split.effective {
@@ -87,6 +100,10 @@ pub fn PricePath.add<capacity>(edit self, split: Split) fails Refused {
   var slots = @slots
   if not periods.compose_split(@periods(), split, @basis.time(), edit slots[..@split_count + 2]) {
     fail Refused { split, reason: :factor_overflow }
+  }
+
+  if periods.find_overflow(slots[..@split_count + 2], history) is some(index) {
+    fail Refused { split, reason: :history_overflow(BarOverflow { index }) }
   }
 
   @slots = slots
@@ -108,4 +125,17 @@ pub fn PricePath.adjust_quote<capacity>(self, quote: Quote) -> Quote fails Price
   claim never frees
 
   quote.scaled(@period_at(quote.time).factor) else fail PriceOverflow { time: quote.time }
+}
+
+// Restates raw bars on the path's basis, each into the same index of `out`. They may be in any
+// order. If one would overflow, those before it have been written and the rest of `out` is as it
+// was.
+//
+// Keep the raw bars, and rebuild from them after a new split, so that each price is rounded once.
+pub fn PricePath.adjust_bars<capacity>(self, bars: [Bar], edit out: [Bar]) fails BarOverflow {
+  require out.size == bars.size
+  claim never allocates
+  claim never frees
+
+  if periods.adjust_bars(@periods(), bars, edit out) is some(index) { fail BarOverflow { index } }
 }

@@ -7,8 +7,8 @@ fn split(new_shares: u64, old_shares: u64, effective: Time) -> Split {
 // A 3 for 1 split at time 10, and a 1 for 10 reverse split at time 20.
 fn sample_path(basis: Basis) -> PricePath<4> {
   var path = PricePath<4>(basis)
-  path.add(split(3, 1, 10))
-  path.add(split(1, 10, 20))
+  path.add(split(3, 1, 10), [])
+  path.add(split(1, 10, 20), [])
   path
 }
 
@@ -22,9 +22,13 @@ expect factors_around_splits(:original) == "1/1 3/1 3/1 3/10"
 expect factors_around_splits(:as_of(10)) == "1/3 1/1 1/1 1/10"
 
 // Returns why a split was refused, after checking that the refusal names it and changed nothing.
-fn try_add<capacity>(edit path: PricePath<capacity>, action: Split) -> Reason? {
+fn try_add<capacity>(
+  edit path: PricePath<capacity>,
+  action: Split,
+  history: [Bar] = [],
+) -> Reason? {
   before = copy path
-  path.add(action) catch refused {
+  path.add(action, history) catch refused {
     expect refused.split == action and path == before
     return refused.reason
   }
@@ -34,15 +38,15 @@ fn try_add<capacity>(edit path: PricePath<capacity>, action: Split) -> Reason? {
 
 test "a split that would overflow a factor is refused, and later ones still work" {
   var path = PricePath<80>(each(Basis.original, Basis.latest))
-  for time in 0..63 { path.add(split(2, 1, time)) }
+  for time in 0..63 { path.add(split(2, 1, time), []) }
   expect try_add(edit path, split(2, 1, 63)) == :factor_overflow
   expect try_add(edit path, split(1, 2, 64)) is none
 }
 
 test "a factor in the middle of the path can be the one that overflows" {
   var path = PricePath<4>(:latest)
-  path.add(split(1, 1 << 40, 10))
-  path.add(split(1 << 40, 1, 20))
+  path.add(split(1, 1 << 40, 10), [])
+  path.add(split(1 << 40, 1, 20), [])
   expect path.factor_at(0) == Factor.one()
   expect try_add(edit path, split(1 << 40, 1, 30)) == :factor_overflow
 }
@@ -58,8 +62,8 @@ test "a repeated, conflicting or invalid split is refused" {
 
 test "a path holds as many splits as its capacity" {
   var path = sample_path(:latest), empty = PricePath<0>(:latest)
-  path.add(split(2, 1, Int.max_value()))
-  path.add(split(2, 1, Int.min_value() + 1))
+  path.add(split(2, 1, Int.max_value()), [])
+  path.add(split(2, 1, Int.min_value() + 1), [])
   expect try_add(edit path, split(2, 1, 30)) == :full
   expect try_add(edit path, split(3, 1, 10)) == :duplicate
   expect try_add(edit empty, split(2, 1, 30)) == :full
@@ -89,7 +93,13 @@ fn edges(accepted: [Split]) -> List<Time> {
   accepted.flat_map(s => [s.effective - 1, s.effective]) + [Int.min_value(), Int.max_value()]
 }
 
-fn expected_refusal(accepted: [Split], basis: Basis, room: Int, action: Split) -> Reason? {
+fn expected_refusal(
+  accepted: [Split],
+  basis: Basis,
+  room: Int,
+  history: [Bar],
+  action: Split,
+) -> Reason? {
   if action.new_shares == 0 or action.old_shares == 0 { return :invalid }
   if action.effective == Int.min_value() { return :invalid }
   if accepted.first_where(s => s.effective == action.effective) is some(other) {
@@ -105,14 +115,20 @@ fn expected_refusal(accepted: [Split], basis: Basis, room: Int, action: Split) -
     return :factor_overflow
   }
 
-  none
+  index = try history.find_where(bar => expected_bar(after, basis, bar) is none)
+  :history_overflow(BarOverflow { index })
 }
 
-test "a path agrees with the model, in any order of splits" (basis: Basis, actions: List<Action>) {
+test "a path agrees with the model, in any order of splits" (
+  basis: Basis,
+  actions: List<Action>,
+  samples: [SampleBar; 2],
+) {
+  history = samples[..each(0, 2)].map(sample => sample.bar())
   var path = PricePath<6>(basis), accepted = List<Split>()
   for action in actions {
-    expected = expected_refusal(accepted, basis, 6, action.split())
-    expect try_add(edit path, action.split()) == expected
+    expected = expected_refusal(accepted, basis, 6, history, action.split())
+    expect try_add(edit path, action.split(), history) == expected
     if expected is none { accepted.push(action.split()) }
   }
 
@@ -167,5 +183,87 @@ test "quotes agree with the model" (basis: Basis, actions: List<Action>, bid: Ti
     } else {
       expect path.adjust_quote(Quote { time, bid, ask }) fails PriceOverflow { .. }
     }
+  }
+}
+
+fn flat_bar(time: Time, price: Ticks) -> Bar {
+  Bar { time, open: price, high: price, low: price, close: price }
+}
+
+test "bars on both sides of a split read continuously" {
+  bars = [
+    Bar { time: 9, open: 300, high: 310, low: 290, close: 303 },
+    flat_bar(10, 101),
+    flat_bar(20, 1010),
+  ]
+  var out = [flat_bar(0, 0); 3]
+  sample_path(:latest).adjust_bars(bars, edit out)
+  expect out == [
+    Bar { time: 9, open: 1000, high: 1033, low: 967, close: 1010 },
+    flat_bar(10, 1010),
+    flat_bar(20, 1010),
+  ]
+}
+
+test "a batch stops at the first bar that would overflow, whichever price it is" {
+  huge = each(1 << 62, -(1 << 62))
+  bar = flat_bar(10, 1)
+  bad = each(
+    Bar { ..bar, open: huge },
+    Bar { ..bar, high: huge },
+    Bar { ..bar, low: huge },
+    Bar { ..bar, close: huge },
+  )
+  var out = [flat_bar(0, 0); 3]
+  expect sample_path(:latest).adjust_bars([bar, bad, bar], edit out) fails BarOverflow { index: 1 }
+  expect out == [flat_bar(10, 10), flat_bar(0, 0), flat_bar(0, 0)]
+}
+
+test "a split is refused if the history would no longer fit" {
+  var path = PricePath<2>(:latest)
+  history = [flat_bar(1, 1), flat_bar(2, 1 << 62)]
+  expect try_add(edit path, split(1, 2, 3), history) == :history_overflow(BarOverflow { index: 1 })
+
+  // The large bar is already in the new shares here.
+  expect try_add(edit path, split(1, 2, 2), history) is none
+}
+
+fn expected_bar(accepted: [Split], basis: Basis, bar: Bar) -> Bar? {
+  factor = model.factor_at(accepted, basis, bar.time)
+  Bar {
+    time: bar.time,
+    open: try factor.adjust(bar.open),
+    high: try factor.adjust(bar.high),
+    low: try factor.adjust(bar.low),
+    close: try factor.adjust(bar.close),
+  }
+}
+
+// Most are ordinary, so that a batch gets past its first few.
+type SampleBar = ordinary(Day, u16, u16, u16, u16) | flat(Day, Ticks) | wild(Bar)
+
+fn SampleBar.bar(self) -> Bar {
+  match self {
+    :ordinary(time, open, high, low, close) => Bar { time, open, high, low, close }
+    :flat(time, price) => flat_bar(time, price)
+    :wild(bar) => bar
+  }
+}
+
+test "bars agree with the model" (basis: Basis, actions: List<Action>, samples: List<SampleBar>) {
+  path = path_after(basis, actions)
+  bars = samples.map(sample => sample.bar())
+  expected = bars.map(bar => expected_bar(path.splits(), basis, bar))
+  var out = copy bars
+  written = {
+    path.adjust_bars(bars, edit out)
+    bars.size
+  } catch overflow {
+    overflow.index
+  }
+
+  expect written == (expected.find_where(bar => bar is none) else bars.size)
+  for index, bar in out {
+    expect some(bar) == if index < written { expected[index] } else { some(bars[index]) }
   }
 }
