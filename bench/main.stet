@@ -1,0 +1,68 @@
+// Times the package on a market's worth of quotes, and on years of bars.
+import random
+import splitadjust { Bar, PricePath, Quote, Split }
+import extra/timing
+
+// Ten years of one-minute bars, with 252 days in a year and 390 minutes in a day.
+const minutes = 10 * 252 * 390
+const instrument_count = 10_000
+
+// Every period's factor is a fraction, so that every price has to be rounded.
+fn sample_path() -> PricePath<16> {
+  var path = PricePath<16>(:original)
+  for i, (new_shares, old_shares) in [(3, 2), (7, 1), (1, 10), (5, 4), (21, 20), (4, 1)] {
+    effective = minutes * i / 6
+    path.add(Split { effective, new_shares: u64(new_shares), old_shares: u64(old_shares) }, [])
+  }
+
+  path
+}
+
+fn sample_bars(count: Size) -> List<Bar> {
+  var rng = random.new(1)
+  List.filled_by(count, i => {
+    low = 1_000_000 + rng.below(1_000_000)
+    Bar { time: i * minutes / count, open: low + 20, high: low + 90, low, close: low + 50 }
+  })
+}
+
+fn main() {
+  path = sample_path()
+  market = List.filled(instrument_count, path)
+  var rng = random.new(2)
+  feed = List.filled_by(100_000, i => {
+    bid = 1_000_000 + rng.below(1_000_000)
+    (rng.below(instrument_count), Quote { time: minutes + i, bid, ask: bid + 100 })
+  })
+
+  quotes = timing.inputs_with_size([feed], "quotes", batch => batch.size)
+  daily = timing.inputs_with_size([sample_bars(30 * 252)], "bars", bars => bars.size)
+  by_minute = timing.inputs_with_size([sample_bars(minutes)], "bars", bars => bars.size)
+  var out = sample_bars(minutes), adjusted = feed.map(((_, quote)) => quote)
+
+  report = timing.run((edit bench) => {
+    bench.time("quotes of 1 instrument", quotes, batch => {
+      for i, (_, quote) in batch {
+        adjusted[i] = path.adjust_quote(quote) catch e { panic("{e}") }
+      }
+    })
+
+    bench.time("quotes of 10,000 instruments", quotes, batch => {
+      for i, (id, quote) in batch {
+        adjusted[i] = market[id].adjust_quote(quote) catch e { panic("{e}") }
+      }
+    })
+
+    for (name, history) in [
+      ("30 years of daily bars", daily),
+      ("10 years of minute bars", by_minute),
+    ] {
+      bench.time(name, history, bars => path.adjust_bars(bars, edit out[..bars.size]) catch e {
+        panic("{e}")
+      })
+    }
+  })
+
+  Console.print(report.text())
+  Console.print("checksum {out.sum(bar => bar.close) + adjusted.sum(quote => quote.bid)}")
+}
