@@ -1,12 +1,14 @@
 // The market data that gets adjusted.
-import ./factor { Factor, Ticks }
+import hint
+import ./factor { Ticks }
+import ./multiplier { Multiplier }
 import ./split { Time }
 
 pub data Quote { time: Time, bid: Ticks, ask: Ticks }
 
 // Returns none if either price would overflow.
-pub fn Quote.scaled(self, factor: Factor) -> Quote? {
-  Quote { time: @time, bid: try factor.apply(@bid), ask: try factor.apply(@ask) }
+internal inline fn Quote.scaled(self, multiplier: Multiplier) -> Quote? {
+  Quote { time: @time, bid: try multiplier.apply(@bid), ask: try multiplier.apply(@ask) }
 }
 
 // All four prices are taken to be in the shares that traded at `time`, so a bar mustn't span a
@@ -14,12 +16,41 @@ pub fn Quote.scaled(self, factor: Factor) -> Quote? {
 pub data Bar { time: Time, open: Ticks, high: Ticks, low: Ticks, close: Ticks }
 
 // Returns none if any price would overflow.
-pub fn Bar.scaled(self, factor: Factor) -> Bar? {
+internal inline fn Bar.scaled(self, multiplier: Multiplier) -> Bar? {
   Bar {
     time: @time,
-    open: try factor.apply(@open),
-    high: try factor.apply(@high),
-    low: try factor.apply(@low),
-    close: try factor.apply(@close),
+    open: try multiplier.apply(@open),
+    high: try multiplier.apply(@high),
+    low: try multiplier.apply(@low),
+    close: try multiplier.apply(@close),
   }
+}
+
+// Adjusts the leading bars that are from `first` to `last` in time and need no division, and
+// returns how many there were. The loop has no calls, so the multiplier stays in registers.
+pub fn scale_run(
+  bars: [Bar],
+  first: Time,
+  last: Time,
+  multiplier: Multiplier,
+  edit out: [Bar],
+) -> Size {
+  require out.size == bars.size
+
+  hint.no_inline()
+
+  for index, bar in bars {
+    if bar.time < first or bar.time > last { return index }
+    if not multiplier.is_fast(bar.open) or not multiplier.is_fast(bar.high) { return index }
+    if not multiplier.is_fast(bar.low) or not multiplier.is_fast(bar.close) { return index }
+    out[index] = Bar {
+      time: bar.time,
+      open: multiplier.apply_fast(bar.open),
+      high: multiplier.apply_fast(bar.high),
+      low: multiplier.apply_fast(bar.low),
+      close: multiplier.apply_fast(bar.close),
+    }
+  }
+
+  bars.size
 }

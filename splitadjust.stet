@@ -76,7 +76,9 @@ fn PricePath.period_at<capacity>(self, time: Time) -> read Period {
 }
 
 // Returns the exact factor that a raw price at this time is multiplied by.
-pub fn PricePath.factor_at<capacity>(self, time: Time) -> Factor { @period_at(time).factor }
+pub fn PricePath.factor_at<capacity>(self, time: Time) -> Factor {
+  @period_at(time).multiplier.factor
+}
 
 // Returns a new list of the splits as they were given, with the oldest first.
 pub fn PricePath.splits<capacity>(self) -> List<Split> {
@@ -116,7 +118,7 @@ pub fn PricePath.adjust_price<capacity>(self, time: Time, price: Ticks) -> Ticks
   claim never allocates
   claim never frees
 
-  @period_at(time).factor.apply(price) else fail PriceOverflow { time }
+  @period_at(time).multiplier.apply(price) else fail PriceOverflow { time }
 }
 
 // Restates a raw quote on the path's basis.
@@ -124,7 +126,7 @@ pub fn PricePath.adjust_quote<capacity>(self, quote: Quote) -> Quote fails Price
   claim never allocates
   claim never frees
 
-  quote.scaled(@period_at(quote.time).factor) else fail PriceOverflow { time: quote.time }
+  quote.scaled(@period_at(quote.time).multiplier) else fail PriceOverflow { time: quote.time }
 }
 
 // Restates raw bars on the path's basis, each into the same index of `out`. They may be in any

@@ -5,6 +5,7 @@ import extra/timing
 
 // Ten years of one-minute bars, with 252 days in a year and 390 minutes in a day.
 const minutes = 10 * 252 * 390
+const days = 30 * 252
 const instrument_count = 10_000
 
 // Every period's factor is a fraction, so that every price has to be rounded.
@@ -26,6 +27,10 @@ fn sample_bars(count: Size) -> List<Bar> {
   })
 }
 
+fn rebuild(path: PricePath<16>, bars: [Bar], edit out: [Bar]) {
+  path.adjust_bars(bars, edit out) catch e { panic("{e}") }
+}
+
 fn main() {
   path = sample_path()
   market = List.filled(instrument_count, path)
@@ -36,9 +41,10 @@ fn main() {
   })
 
   quotes = timing.inputs_with_size([feed], "quotes", batch => batch.size)
-  daily = timing.inputs_with_size([sample_bars(30 * 252)], "bars", bars => bars.size)
+  daily = timing.inputs_with_size([sample_bars(days)], "bars", bars => bars.size)
   by_minute = timing.inputs_with_size([sample_bars(minutes)], "bars", bars => bars.size)
-  var out = sample_bars(minutes), adjusted = feed.map(((_, quote)) => quote)
+  var daily_out = sample_bars(days), minute_out = sample_bars(minutes)
+  var adjusted = feed.map(((_, quote)) => quote)
 
   report = timing.run((edit bench) => {
     bench.time("quotes of 1 instrument", quotes, batch => {
@@ -53,16 +59,12 @@ fn main() {
       }
     })
 
-    for (name, history) in [
-      ("30 years of daily bars", daily),
-      ("10 years of minute bars", by_minute),
-    ] {
-      bench.time(name, history, bars => path.adjust_bars(bars, edit out[..bars.size]) catch e {
-        panic("{e}")
-      })
-    }
+    bench.time("30 years of daily bars", daily, bars => rebuild(path, bars, edit daily_out))
+    bench.time("10 years of minute bars", by_minute, bars => rebuild(path, bars, edit minute_out))
   })
 
   Console.print(report.text())
-  Console.print("checksum {out.sum(bar => bar.close) + adjusted.sum(quote => quote.bid)}")
+  Console.print(
+    "checksum {(daily_out + minute_out).sum(bar => bar.close) + adjusted.sum(quote => quote.bid)}"
+  )
 }
