@@ -41,9 +41,32 @@ pub fn Factor.compose(self, other: Factor) -> Factor? {
 // Multiplies a price by the factor, and rounds half away from zero. Returns none if the answer
 // doesn't fit in 64 bits.
 pub fn Factor.apply(self, price: Ticks) -> Ticks? {
+  claim @gives(price, result)
+
   product = u128.mul_wide(u64(i128(price).abs()), @numerator)
   if product.high >= @denominator { return none }
   (quotient, remainder) = product.high.div_wide(product.low, @denominator)
   rounded = i128(quotient) + Int(remainder >= @denominator - remainder)
   Int.of(if price < 0 { -rounded } else { rounded })
+}
+
+// Whether `ticks` is within half a tick of `price * self`, and is the further from zero in a tie.
+pub spec fn Factor.rounds_to(self, price: Int, ticks: Int) -> Bool {
+  twice_error = 2 * (ticks * @denominator - price * @numerator)
+  if price >= 0 {
+    -@denominator < twice_error <= @denominator
+  } else {
+    -@denominator <= twice_error < @denominator
+  }
+}
+
+// Whether `price * self` is nearer to some number outside Ticks, or rounds to one in a tie.
+pub spec fn Factor.overflows(self, price: Int) -> Bool {
+  2 * price * @numerator >= (2 * Int.max_value() + 1) * @denominator
+    or 2 * price * @numerator <= (2 * Int.min_value() - 1) * @denominator
+}
+
+// Whether `adjusted` is the right answer for a price, which is none just when that overflows.
+pub spec fn Factor.gives(self, price: Int, adjusted: Ticks?) -> Bool {
+  if adjusted is some(ticks) { @rounds_to(price, ticks) } else { @overflows(price) }
 }

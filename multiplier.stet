@@ -35,18 +35,48 @@ pub inline fn Multiplier.is_fast(self, price: Ticks) -> Bool { u64.wrap(price) <
 
 pub inline fn Multiplier.apply_fast(self, price: Ticks) -> Ticks {
   require @is_fast(price)
+  claim @factor.rounds_to(price, result)
 
   ticks = u64.wrap(price)
   part = u128.mul_wide(ticks, @fraction)
 
   // The top bit of the low word is the half tick.
-  Int(ticks * @whole + part.high + (part.low >> 63))
+  rounded = ticks * @whole + part.high + (part.low >> 63)
+  proof fixed_point_is_exact(
+    @whole * (1 << 64) + @fraction,
+    @factor.numerator,
+    @factor.denominator,
+    price,
+    rounded,
+  )
+  Int(rounded)
 }
 
 pub inline fn Multiplier.apply(self, price: Ticks) -> Ticks? {
-  tested claim result == @factor.apply(price)
+  claim @factor.gives(price, result)
 
   if @is_fast(price) { return @apply_fast(price) }
   hint.cold_path()
   @factor.apply(price)
+}
+
+// Rounding `price * fixed / 2^64` gives the same ticks as rounding the true product.
+proof fn fixed_point_is_exact(
+  fixed: Int,
+  numerator: Int,
+  denominator: Int,
+  price: Int,
+  ticks: Int,
+) {
+  require 0 <= fixed * denominator - numerator * (1 << 64) < denominator
+  require 0 <= price, price * denominator <= half_range
+  require 0 <= price * fixed + (1 << 63) - ticks * (1 << 64) < 1 << 64
+  claim -denominator < 2 * (ticks * denominator - price * numerator) <= denominator
+
+  excess = fixed * denominator - numerator * (1 << 64)
+  rest = price * fixed + (1 << 63) - ticks * (1 << 64)
+  prove 0 <= price * excess <= half_range
+  prove 0 <= rest * denominator < denominator * (1 << 64)
+  prove rest * denominator
+    == price * excess + (1 << 63) * (denominator - 2 * (ticks * denominator - price * numerator))
 }
