@@ -1,5 +1,6 @@
 // Exact ratios of 64-bit integers, by which prices are multiplied.
 import u128
+import ./divisors { are_coprime, euclid }
 
 // A price, as a whole number of ticks. It may be zero or negative.
 pub type Ticks = Int
@@ -8,6 +9,7 @@ pub type Term = u64 where it >= 1
 
 // A positive ratio in lowest terms, so two factors with the same value are equal.
 pub type Factor { pub readonly numerator: Term, pub readonly denominator: Term }
+  claim are_coprime(@numerator, @denominator)
 
 pub Factor is Equal
 
@@ -18,23 +20,51 @@ pub Factor is Shown {
 pub fn Factor.one() -> Factor { Factor { numerator: 1, denominator: 1 } }
 
 pub fn Factor.new(numerator: Term, denominator: Term) -> Factor {
-  common = numerator.gcd(denominator)
+  spec greatest = euclid(numerator, denominator).gcd
+  claim result.numerator * greatest == numerator and result.denominator * greatest == denominator
+
+  proof divisors.quotients_are_coprime(numerator, denominator)
+  common = divisors.gcd(numerator, denominator)
   Factor { numerator: numerator / common, denominator: denominator / common }
 }
 
 pub fn Factor.inverse(self) -> Factor {
+  claim result.numerator == @denominator and result.denominator == @numerator
+
+  proof divisors.divisors_are_coprime(@numerator, @denominator, 1, 1)
   Factor { numerator: @denominator, denominator: @numerator }
 }
 
 // Returns the exact product, or none if a term of it needs more than 64 bits in lowest terms.
 pub fn Factor.compose(self, other: Factor) -> Factor? {
+  claim if result is some(product) {
+    product.is_product(self, other)
+  } else {
+    not has_product(self, other)
+  }
+
   // Both factors are in lowest terms, so only a numerator of one and the denominator of the other
   // can cancel. Doing that first means that a product only overflows if the answer does.
   left = Factor(@numerator, other.denominator)
   right = Factor(other.numerator, @denominator)
   numerator = u128.mul_wide(left.numerator, right.numerator)
   denominator = u128.mul_wide(left.denominator, right.denominator)
-  if numerator.high != 0 or denominator.high != 0 { return none }
+  proof cancelled_product(self, other, left, right)
+  if numerator.high != 0 or denominator.high != 0 {
+    prove every product: Factor {
+      if product.is_product(self, other) { false }
+    } by {
+      divisors.lowest_terms_are_least(
+        numerator.value(),
+        denominator.value(),
+        product.numerator,
+        product.denominator,
+      )
+    }
+
+    return none
+  }
+
   Factor { numerator: numerator.low, denominator: denominator.low }
 }
 
@@ -48,6 +78,15 @@ pub fn Factor.apply(self, price: Ticks) -> Ticks? {
   (quotient, remainder) = product.high.div_wide(product.low, @denominator)
   rounded = i128(quotient) + Int(remainder >= @denominator - remainder)
   Int.of(if price < 0 { -rounded } else { rounded })
+}
+
+pub spec fn Factor.is_product(self, a: Factor, b: Factor) -> Bool {
+  @numerator * a.denominator * b.denominator == @denominator * a.numerator * b.numerator
+}
+
+// Whether the product can be written exactly in 64-bit terms.
+pub spec fn has_product(a: Factor, b: Factor) -> Bool {
+  any product: Factor { product.is_product(a, b) }
 }
 
 // Whether `ticks` is within half a tick of `price * self`, and is the further from zero in a tie.
@@ -69,4 +108,27 @@ pub spec fn Factor.overflows(self, price: Int) -> Bool {
 // Whether `adjusted` is the right answer for a price, which is none just when that overflows.
 pub spec fn Factor.gives(self, price: Int, adjusted: Ticks?) -> Bool {
   if adjusted is some(ticks) { @rounds_to(price, ticks) } else { @overflows(price) }
+}
+
+// Once each numerator has been cancelled against the other denominator, what's left multiplies to
+// the product in lowest terms.
+proof fn cancelled_product(a: Factor, b: Factor, left: Factor, right: Factor) {
+  spec left_gcd = euclid(a.numerator, b.denominator).gcd
+  spec right_gcd = euclid(b.numerator, a.denominator).gcd
+  spec numerator = left.numerator * right.numerator
+  spec denominator = left.denominator * right.denominator
+
+  require left.numerator * left_gcd == a.numerator, left.denominator * left_gcd == b.denominator
+  require right.numerator * right_gcd == b.numerator, right.denominator * right_gcd == a.denominator
+
+  claim are_coprime(numerator, denominator)
+  claim every product: Factor {
+    product.is_product(a, b) == (product.numerator * denominator == product.denominator * numerator)
+  }
+
+  divisors.divisors_are_coprime(left.numerator, right.denominator, left_gcd, right_gcd)
+  divisors.divisors_are_coprime(right.numerator, left.denominator, right_gcd, left_gcd)
+  divisors.products_are_coprime(
+    left.numerator, right.numerator, left.denominator, right.denominator,
+  )
 }
