@@ -2,7 +2,7 @@
 //
 // A list of periods has the newest first, so that a live quote finds its own at once. It ends with
 // the period before every split.
-import ./factor { Factor }
+import ./factor { Factor, has_product }
 import ./multiplier { Multiplier }
 import ./prices { Bar }
 import ./split { Split, Time }
@@ -22,26 +22,47 @@ pub fn all_time() -> Period {
 pub fn find(periods: [Period], time: Time) -> Size {
   require periods.size >= 1
   claim result < periods.size
+  claim every newer in 0..result { time < periods[newer].opening.effective }
+  claim result == periods.size - 1 or periods[result].opening.effective <= time
 
   var at: Size = 0
   while at < periods.size - 1 and time < periods[at].opening.effective { at += 1 }
   at
 }
 
+pub fn factor_at(periods: [Period], time: Time) -> Factor {
+  require periods.size >= 1
+
+  periods[find(periods, time)].multiplier.factor
+}
+
 // Writes to `out` the periods that there are after a new split, which cuts one of them in two and
 // is composed onto their factors. Returns false if a factor would overflow.
 pub fn compose_split(periods: [Period], split: Split, basis: Time, edit out: [Period]) -> Bool {
   require periods.size >= 1, out.size == periods.size + 1, split.is_valid()
+  proved require is_ordered(periods), not has_split_at(periods, split.effective)
+  claim if result { is_ordered(out) and is_composed(out, periods, split, basis) }
+  claim if result {
+    every time: Time {
+      has_split_at(out, time) == (time == split.effective or has_split_at(periods, time))
+    }
+  }
+
+  claim if not result { overflows(periods, split, basis) }
 
   cut = find(periods, split.effective)
   for at in 0..out.size {
+    invariant every done in 0..at { is_piece(out[done], done, periods, split, basis) }
+
     source = periods[if at <= cut { at } else { at - 1 }]
     opening = if at == cut { split } else { source.opening }
+    prove factor_at(periods, opening.effective) == source.multiplier.factor
     factor =
       source.multiplier.factor.compose(split.effect(opening.effective, basis)) else return false
     out[at] = Period { opening, multiplier: Multiplier(factor) }
   }
 
+  proof pieces_are_composed(out, periods, split, basis)
   true
 }
 
@@ -70,4 +91,69 @@ pub fn find_overflow(periods: [Period], bars: [Bar]) -> Size? {
   require periods.size >= 1
 
   bars.find_where(bar => bar.scaled(periods[find(periods, bar.time)].multiplier) is none)
+}
+
+// Each period has some time in it, and together they cover all time.
+pub spec fn is_ordered(periods: [Period]) -> Bool {
+  periods.size >= 1
+    and periods[periods.size - 1].opening.effective == Int.min_value()
+    and every older in 0..periods.size {
+      every newer in 0..older {
+        periods[older].opening.effective < periods[newer].opening.effective
+      }
+    }
+}
+
+pub spec fn has_split_at(periods: [Period], time: Time) -> Bool {
+  any period in periods { period.opening.effective == time }
+}
+
+// Whether every time's factor is its earlier one, times the split's effect at that time.
+pub spec fn is_composed(after: [Period], before: [Period], split: Split, basis: Time) -> Bool {
+  every time: Time {
+    factor_at(after, time).is_product(factor_at(before, time), split.effect(time, basis))
+  }
+}
+
+// Whether that product needs more than 64 bits at some time.
+pub spec fn overflows(periods: [Period], split: Split, basis: Time) -> Bool {
+  any time: Time {
+    not has_product(factor_at(periods, time), split.effect(time, basis))
+  }
+}
+
+// Whether `piece` is what `compose_split` should write at this position.
+spec fn is_piece(piece: Period, at: Int, before: [Period], split: Split, basis: Time) -> Bool {
+  cut = find(before, split.effective)
+  source = before[if at <= cut { at } else { at - 1 }]
+  piece.opening == (if at == cut { split } else { source.opening })
+    and piece.multiplier.factor.is_product(
+      source.multiplier.factor,
+      split.effect(piece.opening.effective, basis),
+    )
+}
+
+proof fn pieces_are_composed(after: [Period], before: [Period], split: Split, basis: Time) {
+  require is_ordered(before), split.is_valid(), not has_split_at(before, split.effective)
+  require after.size == before.size + 1
+  require every at in 0..after.size { is_piece(after[at], at, before, split, basis) }
+  claim is_ordered(after) and is_composed(after, before, split, basis)
+  claim every time: Time {
+    has_split_at(after, time) == (time == split.effective or has_split_at(before, time))
+  }
+
+  cut = find(before, split.effective)
+  prove is_ordered(after)
+  prove every time: Time {
+    factor_at(after, time).is_product(factor_at(before, time), split.effect(time, basis))
+  } by {
+    at = find(after, time)
+    source = find(before, time)
+    prove after[cut].opening == split
+    prove is_piece(after[at], at, before, split, basis)
+    prove is_piece(after[source], source, before, split, basis)
+    prove is_piece(after[source + 1], source + 1, before, split, basis)
+    prove source == if at <= cut { at } else { at - 1 }
+    prove split.effect(time, basis) == split.effect(after[at].opening.effective, basis)
+  }
 }

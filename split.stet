@@ -39,7 +39,15 @@ pub fn Split.has_ratio_of(self, other: Split) -> Bool {
 pub fn Split.effect(self, time: Time, basis: Time) -> Factor {
   require @is_valid()
 
+  // A holding is worth the same at the adjusted price, in the shares that it is at the basis.
+  claim result.numerator * @shares_at(basis) == result.denominator * @shares_at(time)
+
   if time < @effective <= basis { return Factor(@old_shares, @new_shares) }
   if basis < @effective <= time { return Factor(@new_shares, @old_shares) }
   Factor.one()
+}
+
+// The size at this time of a holding that was `old_shares` before the split.
+pub spec fn Split.shares_at(self, time: Time) -> Int {
+  if time >= @effective { @new_shares } else { @old_shares }
 }

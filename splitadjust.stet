@@ -24,6 +24,7 @@ pub type PricePath<capacity> {
   pub readonly split_count: Size,
   slots: [Period; capacity + 1],
 } where split_count <= capacity
+  claim periods.is_ordered(@slots[..@split_count + 1])
 
 // Says which split was refused, and why.
 pub data Refused { split: Split, reason: Reason }
@@ -66,6 +67,9 @@ pub BarOverflow is Shown {
 }
 
 pub fn PricePath.new<capacity>(basis: Basis) -> PricePath<capacity> {
+  claim result.basis == basis and result.split_count == 0
+  claim every time: Time { result.factor_at(time) == Factor.one() }
+
   PricePath { basis, split_count: 0, slots: [periods.all_time(); capacity + 1] }
 }
 
@@ -77,7 +81,7 @@ fn PricePath.period_at<capacity>(self, time: Time) -> read Period {
 
 // Returns the exact factor that a raw price at this time is multiplied by.
 pub fn PricePath.factor_at<capacity>(self, time: Time) -> Factor {
-  @period_at(time).multiplier.factor
+  periods.factor_at(@periods(), time)
 }
 
 // Returns a new list of the splits as they were given, with the oldest first.
@@ -90,6 +94,35 @@ pub fn PricePath.splits<capacity>(self) -> List<Split> {
 // `history` is the raw bars that have to stay adjustable, so the split is refused if one of them
 // would overflow. A caller that keeps no bars passes `[]`.
 pub fn PricePath.add<capacity>(edit self, split: Split, history: [Bar]) fails Refused {
+  spec before = old self
+
+  claim if fails { identical(self, before) }
+  claim if fails Refused(refused) { refused.split == split }
+  claim if succeeds {
+    @basis == before.basis and @split_count == before.split_count + 1
+  }
+
+  claim if succeeds {
+    periods.is_composed(@periods(), before.periods(), split, @basis.time())
+  }
+
+  // No split is applied twice, and none is refused without a cause.
+  claim if succeeds {
+    not before.has_split_at(split.effective) and every time: Time {
+      @has_split_at(time) == (time == split.effective or before.has_split_at(time))
+    }
+  }
+
+  claim if fails Refused(refused) {
+    match refused.reason {
+      :invalid => not split.is_valid()
+      :duplicate | :conflict(_) => before.has_split_at(split.effective)
+      :full => before.split_count == capacity
+      :factor_overflow => periods.overflows(before.periods(), split, @basis.time())
+      :history_overflow(overflow) => overflow.index < history.size
+    }
+  }
+
   if not split.is_valid() { fail Refused { split, reason: :invalid } }
   previous = @period_at(split.effective).opening
   if previous.effective == split.effective {
@@ -140,4 +173,8 @@ pub fn PricePath.adjust_bars<capacity>(self, bars: [Bar], edit out: [Bar]) fails
   claim never frees
 
   if periods.adjust_bars(@periods(), bars, edit out) is some(index) { fail BarOverflow { index } }
+}
+
+spec fn PricePath.has_split_at<capacity>(self, time: Time) -> Bool {
+  periods.has_split_at(@periods(), time)
 }
