@@ -107,7 +107,11 @@ pub spec fn Factor.overflows(self, price: Int) -> Bool {
 
 // Whether `adjusted` is the right answer for a price, which is none just when that overflows.
 pub spec fn Factor.gives(self, price: Int, adjusted: Ticks?) -> Bool {
-  if adjusted is some(ticks) { @rounds_to(price, ticks) } else { @overflows(price) }
+  if adjusted is some(ticks) {
+    @rounds_to(price, ticks) and not @overflows(price)
+  } else {
+    @overflows(price)
+  }
 }
 
 // Once each numerator has been cancelled against the other denominator, what's left multiplies to

@@ -69,13 +69,33 @@ pub fn compose_split(periods: [Period], split: Split, basis: Time, edit out: [Pe
 // Adjusts bars into `out`. Stops at the first that would overflow, and returns its index.
 pub fn adjust_bars(periods: [Period], bars: [Bar], edit out: [Bar]) -> Size? {
   require periods.size >= 1, out.size == bars.size
+  proved require is_ordered(periods)
+  spec written = result else bars.size
+  claim if result is some(bad) {
+    bad < bars.size and bars[bad].overflows(factor_at(periods, bars[bad].time))
+  }
+
+  claim every i in 0..written {
+    out[i].is_adjusted(bars[i], factor_at(periods, bars[i].time))
+  }
+
+  claim out[written..] == (old out)[written..]
 
   var index: Size = 0
   while index < bars.size {
+    invariant index <= bars.size and out[index..] == (old out)[index..]
+    invariant every i in 0..index {
+      out[i].is_adjusted(bars[i], factor_at(periods, bars[i].time))
+    }
+
     at = find(periods, bars[index].time)
     first = periods[at].opening.effective
     last = if at == 0 { Int.max_value() } else { periods[at - 1].opening.effective - 1 }
     multiplier = periods[at].multiplier
+    prove every time: Time {
+      if first <= time <= last { factor_at(periods, time) == multiplier.factor }
+    }
+
     out[index] = bars[index].scaled(multiplier) else return index
     index += 1
 
@@ -89,6 +109,11 @@ pub fn adjust_bars(periods: [Period], bars: [Bar], edit out: [Bar]) -> Size? {
 // Returns the index of the first bar that would overflow if it were adjusted.
 pub fn find_overflow(periods: [Period], bars: [Bar]) -> Size? {
   require periods.size >= 1
+  claim if result is some(bad) {
+    bad < bars.size and bars[bad].overflows(factor_at(periods, bars[bad].time))
+  } else {
+    every bar in bars { not bar.overflows(factor_at(periods, bar.time)) }
+  }
 
   bars.find_where(bar => bar.scaled(periods[find(periods, bar.time)].multiplier) is none)
 }

@@ -1,6 +1,6 @@
 // The market data that gets adjusted.
 import hint
-import ./factor { Ticks }
+import ./factor { Factor, Ticks }
 import ./multiplier { Multiplier }
 import ./split { Time }
 
@@ -17,6 +17,9 @@ pub data Bar { time: Time, open: Ticks, high: Ticks, low: Ticks, close: Ticks }
 
 // Returns none if any price would overflow.
 internal inline fn Bar.scaled(self, multiplier: Multiplier) -> Bar? {
+  claim (result is none) == @overflows(multiplier.factor)
+  claim if result is some(adjusted) { adjusted.is_adjusted(self, multiplier.factor) }
+
   Bar {
     time: @time,
     open: try multiplier.apply(@open),
@@ -36,10 +39,19 @@ pub fn scale_run(
   edit out: [Bar],
 ) -> Size {
   require out.size == bars.size
+  claim result <= bars.size and out[result..] == (old out)[result..]
+  claim every i in 0..result {
+    first <= bars[i].time <= last and out[i].is_adjusted(bars[i], multiplier.factor)
+  }
 
   hint.no_inline()
 
   for index, bar in bars {
+    invariant out[index..] == (old out)[index..]
+    invariant every i in 0..index {
+      first <= bars[i].time <= last and out[i].is_adjusted(bars[i], multiplier.factor)
+    }
+
     if bar.time < first or bar.time > last { return index }
     if not multiplier.is_fast(bar.open) or not multiplier.is_fast(bar.high) { return index }
     if not multiplier.is_fast(bar.low) or not multiplier.is_fast(bar.close) { return index }
@@ -53,4 +65,19 @@ pub fn scale_run(
   }
 
   bars.size
+}
+
+pub spec fn Bar.is_adjusted(self, raw: Bar, factor: Factor) -> Bool {
+  @time == raw.time
+    and factor.rounds_to(raw.open, @open)
+    and factor.rounds_to(raw.high, @high)
+    and factor.rounds_to(raw.low, @low)
+    and factor.rounds_to(raw.close, @close)
+}
+
+pub spec fn Bar.overflows(self, factor: Factor) -> Bool {
+  factor.overflows(@open)
+    or factor.overflows(@high)
+    or factor.overflows(@low)
+    or factor.overflows(@close)
 }

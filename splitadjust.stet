@@ -106,6 +106,10 @@ pub fn PricePath.add<capacity>(edit self, split: Split, history: [Bar]) fails Re
     periods.is_composed(@periods(), before.periods(), split, @basis.time())
   }
 
+  claim if succeeds {
+    every bar in history { not bar.overflows(@factor_at(bar.time)) }
+  }
+
   // No split is applied twice, and none is refused without a cause.
   claim if succeeds {
     not before.has_split_at(split.effective) and every time: Time {
@@ -119,7 +123,8 @@ pub fn PricePath.add<capacity>(edit self, split: Split, history: [Bar]) fails Re
       :duplicate | :conflict(_) => before.has_split_at(split.effective)
       :full => before.split_count == capacity
       :factor_overflow => periods.overflows(before.periods(), split, @basis.time())
-      :history_overflow(overflow) => overflow.index < history.size
+      :history_overflow(overflow) =>
+        overflow.index < history.size and before.would_overflow(split, history[overflow.index])
     }
   }
 
@@ -150,6 +155,8 @@ pub fn PricePath.adjust_price<capacity>(self, time: Time, price: Ticks) -> Ticks
     fails PriceOverflow {
   claim never allocates
   claim never frees
+  claim fails == @factor_at(time).overflows(price)
+  claim if succeeds { @factor_at(time).rounds_to(price, result) }
 
   @period_at(time).multiplier.apply(price) else fail PriceOverflow { time }
 }
@@ -158,6 +165,13 @@ pub fn PricePath.adjust_price<capacity>(self, time: Time, price: Ticks) -> Ticks
 pub fn PricePath.adjust_quote<capacity>(self, quote: Quote) -> Quote fails PriceOverflow {
   claim never allocates
   claim never frees
+  spec factor = @factor_at(quote.time)
+  claim fails == (factor.overflows(quote.bid) or factor.overflows(quote.ask))
+  claim if succeeds {
+    result.time == quote.time
+      and factor.rounds_to(quote.bid, result.bid)
+      and factor.rounds_to(quote.ask, result.ask)
+  }
 
   quote.scaled(@period_at(quote.time).multiplier) else fail PriceOverflow { time: quote.time }
 }
@@ -171,10 +185,28 @@ pub fn PricePath.adjust_bars<capacity>(self, bars: [Bar], edit out: [Bar]) fails
   require out.size == bars.size
   claim never allocates
   claim never frees
+  claim if succeeds {
+    every i, bar in bars { out[i].is_adjusted(bar, @factor_at(bar.time)) }
+  }
+
+  claim if fails BarOverflow { index } {
+    index < bars.size
+      and bars[index].overflows(@factor_at(bars[index].time))
+      and out[index..] == (old out)[index..]
+      and every i in 0..index { out[i].is_adjusted(bars[i], @factor_at(bars[i].time)) }
+  }
 
   if periods.adjust_bars(@periods(), bars, edit out) is some(index) { fail BarOverflow { index } }
 }
 
 spec fn PricePath.has_split_at<capacity>(self, time: Time) -> Bool {
   periods.has_split_at(@periods(), time)
+}
+
+// Whether a bar would overflow once the split had been composed onto its factor.
+spec fn PricePath.would_overflow<capacity>(self, split: Split, bar: Bar) -> Bool {
+  split.is_valid() and any factor: Factor {
+    factor.is_product(@factor_at(bar.time), split.effect(bar.time, @basis.time()))
+      and bar.overflows(factor)
+  }
 }
