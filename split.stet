@@ -20,23 +20,23 @@ pub type Basis =
   | latest  // Those after every split, including one that has been added but isn't effective yet.
   | as_of(Time)  // Those that traded at this time.
 
-pub table Basis.time(self) -> Time {
+internal table Basis.time(self) -> Time {
   :original    => Int.min_value()
   :latest      => Int.max_value()
   :as_of(time) => time
 }
 
 // A split needs shares on both sides of its ratio, and some time before it.
-pub fn Split.is_valid(self) -> Bool {
+internal fn Split.is_valid(self) -> Bool {
   @new_shares >= 1 and @old_shares >= 1 and @effective > Int.min_value()
 }
 
-pub fn Split.has_ratio_of(self, other: Split) -> Bool {
+internal fn Split.has_ratio_of(self, other: Split) -> Bool {
   u128.mul_wide(@new_shares, other.old_shares) == u128.mul_wide(other.new_shares, @old_shares)
 }
 
 // Returns what this split multiplies a price at `time` by, to restate it in the shares at `basis`.
-pub fn Split.effect(self, time: Time, basis: Time) -> Factor {
+internal fn Split.effect(self, time: Time, basis: Time) -> Factor {
   require @is_valid()
 
   // A holding is worth the same at the adjusted price, in the shares that it is at the basis.

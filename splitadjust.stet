@@ -4,6 +4,9 @@
 
 pub module
 
+// No data from a feed may bring down a market-data handler.
+must not panic
+
 import ./factor as factors
 import ./periods { Period }
 import ./prices
@@ -96,6 +99,8 @@ pub fn PricePath.splits<capacity>(self) -> List<Split> {
 pub fn PricePath.add<capacity>(edit self, split: Split, history: [Bar]) fails Refused {
   spec before = old self
 
+  claim never allocates
+  claim never frees
   claim if fails { identical(self, before) }
   claim if fails Refused(refused) { refused.split == split }
   claim if succeeds {
