@@ -267,3 +267,27 @@ test "bars agree with the model" (basis: Basis, actions: List<Action>, samples: 
     expect some(bar) == if index < written { expected[index] } else { some(bars[index]) }
   }
 }
+
+test "thirty years of daily bars with a hundred splits agree with the model, in either order" {
+  set_time_limit(120s)
+  days = 30 * 252
+  var bars = List.filled_by(days, day => {
+    low = 1_000_000 + day * 7919 % 100_003
+    Bar { time: day, open: low + 3, high: low + 11, low, close: low + 8 }
+  })
+
+  if each(false, true) { bars.reverse() }
+  var path = PricePath<100>(:as_of(days / 2))
+  ratios = [(u64(3), u64(2)), (7, 1), (1, 10), (5, 4), (2, 3), (4, 5), (2, 1)]
+  for i in 0..100 {
+    (new_shares, old_shares) = ratios[i % ratios.size]
+    path.add(split(new_shares, old_shares, 75 * i + 1), bars)
+  }
+
+  var out = copy bars
+  path.adjust_bars(bars, edit out)
+  accepted = path.splits()
+  for i, bar in bars {
+    expect some(out[i]) == expected_bar(accepted, path.basis, bar)
+  }
+}

@@ -44,9 +44,15 @@ fn main() {
   daily = timing.inputs_with_size([sample_bars(days)], "bars", bars => bars.size)
   by_minute = timing.inputs_with_size([sample_bars(minutes)], "bars", bars => bars.size)
   var daily_out = sample_bars(days), minute_out = sample_bars(minutes)
-  var adjusted = feed.map(((_, quote)) => quote)
+  var adjusted = feed.map(((_, quote)) => quote), trades = List.filled(feed.size, 0)
 
   report = timing.run((edit bench) => {
+    bench.time("trades of 1 instrument", quotes, batch => {
+      for i, (_, quote) in batch {
+        trades[i] = path.adjust_price(quote.time, quote.bid) catch e { panic("{e}") }
+      }
+    })
+
     bench.time("quotes of 1 instrument", quotes, batch => {
       for i, (_, quote) in batch {
         adjusted[i] = path.adjust_quote(quote) catch e { panic("{e}") }
@@ -65,6 +71,6 @@ fn main() {
 
   Console.print(report.text())
   Console.print(
-    "checksum {(daily_out + minute_out).sum(bar => bar.close) + adjusted.sum(quote => quote.bid)}"
+    "checksum {(daily_out + minute_out).sum(bar => bar.close) + adjusted.sum(quote => quote.bid) + trades.sum()}"
   )
 }
