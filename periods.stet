@@ -22,12 +22,27 @@ pub fn all_time() -> Period {
 pub fn find(periods: [Period], time: Time) -> Size {
   require periods.size >= 1
   claim result < periods.size
-  claim every newer in 0..result { time < periods[newer].opening.effective }
-  claim result == periods.size - 1 or periods[result].opening.effective <= time
+  claim if is_ordered(periods) {
+    periods[result].opening.effective <= time
+      and every newer in 0..result { time < periods[newer].opening.effective }
+  }
 
-  var at: Size = 0
-  while at < periods.size - 1 and time < periods[at].opening.effective { at += 1 }
-  at
+  if periods[0].opening.effective <= time { return 0 }
+  var low: Size = 0, high: Size = periods.size - 1
+  while low < high {
+    invariant low <= high < periods.size
+    invariant if is_ordered(periods) {
+      periods[high].opening.effective <= time
+        and every newer in 0..low { time < periods[newer].opening.effective }
+    }
+
+    decreases high - low
+
+    middle = (low + high) / 2
+    if time < periods[middle].opening.effective { low = middle + 1 } else { high = middle }
+  }
+
+  low
 }
 
 pub fn factor_at(periods: [Period], time: Time) -> Factor {
