@@ -6,6 +6,7 @@ pub fn gcd(a: u64, b: u64) -> u64 {
 
   var x = a, y = b
   while y != 0 {
+    // Taking a remainder keeps the greatest common divisor.
     invariant euclid(x, y).gcd == euclid(a, b).gcd
     decreases y
 
@@ -52,7 +53,6 @@ pub proof fn nothing_divides_both(a: Int, b: Int, divisor: Int) {
   claim divisor == 1
 
   found = euclid(a, b)
-  prove a == divisor * (a / divisor) and b == divisor * (b / divisor)
   prove divisor * (a / divisor * found.a_weight + b / divisor * found.b_weight) == 1
 }
 
@@ -62,8 +62,6 @@ proof fn coprime_by_weights(a: Int, b: Int, a_weight: Int, b_weight: Int) {
 
   one = euclid(a, b)
   prove one.gcd * (one.a_rest * a_weight + one.b_rest * b_weight) == 1
-  other = euclid(b, a)
-  prove other.gcd * (other.b_rest * a_weight + other.a_rest * b_weight) == 1
 }
 
 pub proof fn quotients_are_coprime(a: Int, b: Int) {
@@ -73,7 +71,6 @@ pub proof fn quotients_are_coprime(a: Int, b: Int) {
   claim a / found.gcd == found.a_rest and b / found.gcd == found.b_rest
   claim are_coprime(found.a_rest, found.b_rest)
 
-  prove found.gcd * (found.a_rest * found.a_weight + found.b_rest * found.b_weight) == found.gcd
   coprime_by_weights(found.a_rest, found.b_rest, found.a_weight, found.b_weight)
 }
 
@@ -103,6 +100,7 @@ pub proof fn products_are_coprime(a: Int, b: Int, c: Int, d: Int) {
   require are_coprime(a, c), are_coprime(a, d), are_coprime(b, c), are_coprime(b, d)
   claim are_coprime(a * b, c * d)
 
+  // a * b is coprime to c and to d, and so to their product.
   product_is_coprime(a, b, c)
   product_is_coprime(a, b, d)
   product_is_coprime(c, d, a * b)

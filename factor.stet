@@ -31,7 +31,6 @@ pub fn Factor.new(numerator: Term, denominator: Term) -> Factor {
 pub fn Factor.inverse(self) -> Factor {
   claim result.numerator == @denominator and result.denominator == @numerator
 
-  proof divisors.divisors_are_coprime(@numerator, @denominator, 1, 1)
   Factor { numerator: @denominator, denominator: @numerator }
 }
 

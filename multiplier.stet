@@ -75,8 +75,12 @@ proof fn fixed_point_is_exact(
 
   excess = fixed * denominator - numerator * (1 << 64)
   rest = price * fixed + (1 << 63) - ticks * (1 << 64)
+
+  // Within the limit, the excess adds up to less than the 2^63 of one step in the equation below.
   prove 0 <= price * excess <= half_range
   prove 0 <= rest * denominator < denominator * (1 << 64)
+
+  // So the bounds on `rest` carry over to the true error, which is a whole number of steps.
   prove rest * denominator
     == price * excess + (1 << 63) * (denominator - 2 * (ticks * denominator - price * numerator))
 }

@@ -30,12 +30,6 @@ pub fn find(periods: [Period], time: Time) -> Size {
   if periods[0].opening.effective <= time { return 0 }
   var low: Size = 0, high: Size = periods.size - 1
   while low < high {
-    invariant low <= high < periods.size
-    invariant if is_ordered(periods) {
-      periods[high].opening.effective <= time
-        and every newer in 0..low { time < periods[newer].opening.effective }
-    }
-
     decreases high - low
 
     middle = (low + high) / 2
@@ -67,11 +61,11 @@ pub fn compose_split(periods: [Period], split: Split, basis: Time, edit out: [Pe
 
   cut = find(periods, split.effective)
   for at in 0..out.size {
+    // The split's effect is the same all through a new period, so its opening time stands for it.
     invariant every done in 0..at { is_piece(out[done], done, periods, split, basis) }
 
     source = periods[if at <= cut { at } else { at - 1 }]
     opening = if at == cut { split } else { source.opening }
-    prove factor_at(periods, opening.effective) == source.multiplier.factor
     factor =
       source.multiplier.factor.compose(split.effect(opening.effective, basis)) else return false
     out[at] = Period { opening, multiplier: Multiplier(factor) }
@@ -98,18 +92,10 @@ pub fn adjust_bars(periods: [Period], bars: [Bar], edit out: [Bar]) -> Size? {
 
   var index: Size = 0
   while index < bars.size {
-    invariant index <= bars.size and out[index..] == (old out)[index..]
-    invariant every i in 0..index {
-      out[i].is_adjusted(bars[i], factor_at(periods, bars[i].time))
-    }
-
     at = find(periods, bars[index].time)
     first = periods[at].opening.effective
     last = if at == 0 { Int.max_value() } else { periods[at - 1].opening.effective - 1 }
     multiplier = periods[at].multiplier
-    prove every time: Time {
-      if first <= time <= last { factor_at(periods, time) == multiplier.factor }
-    }
 
     out[index] = bars[index].scaled(multiplier) else return index
     index += 1

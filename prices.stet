@@ -47,11 +47,6 @@ pub fn scale_run(
   hint.no_inline()
 
   for index, bar in bars {
-    invariant out[index..] == (old out)[index..]
-    invariant every i in 0..index {
-      first <= bars[i].time <= last and out[i].is_adjusted(bars[i], multiplier.factor)
-    }
-
     if bar.time < first or bar.time > last { return index }
     if not multiplier.is_fast(bar.open) or not multiplier.is_fast(bar.high) { return index }
     if not multiplier.is_fast(bar.low) or not multiplier.is_fast(bar.close) { return index }

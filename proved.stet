@@ -9,6 +9,7 @@ pub fn in_turn_and_composed(steps: [Factor], price: Ticks) -> (Ticks, Ticks?)? {
 
   var in_turn = price, composed = Factor.one()
   for step in steps {
+    // The factors so far, composed, take the first price exactly to the current one.
     invariant is_exact(composed, price, in_turn)
 
     next = try step.apply(in_turn)
@@ -36,10 +37,6 @@ proof fn exact_steps_compose(
 ) {
   require product.is_product(a, b), is_exact(a, price, between), is_exact(b, between, last)
   claim is_exact(product, price, last)
-
-  prove last * a.denominator * b.denominator == price * a.numerator * b.numerator
-  prove (last * product.denominator - price * product.numerator) * a.denominator * b.denominator
-    == 0
 }
 
 proof fn exact_price_is_kept(factor: Factor, price: Ticks, adjusted: Ticks) {
@@ -66,9 +63,7 @@ pub fn quote_stays_sane(path: PricePath<16>, raw: Quote) -> Quote {
   claim if succeeds and raw.bid >= 0 { result.bid >= 0 }
   claim if succeeds and raw.ask >= 0 { result.ask >= 0 }
 
-  quote = path.adjust_quote(raw)
-  proof rounding_keeps_order(path.factor_at(raw.time), raw.bid, raw.ask, quote.bid, quote.ask)
-  quote
+  path.adjust_quote(raw)
 }
 
 // A trade at the bid is still at the bid, whichever call adjusts it.
@@ -77,8 +72,6 @@ pub fn trade_matches_quote(path: PricePath<16>, raw: Quote) -> Bool {
 
   quote = path.adjust_quote(raw)
   trade = path.adjust_price(raw.time, raw.bid)
-  proof rounding_keeps_order(path.factor_at(raw.time), raw.bid, raw.bid, trade, quote.bid)
-  proof rounding_keeps_order(path.factor_at(raw.time), raw.bid, raw.bid, quote.bid, trade)
   trade == quote.bid
 }
 
@@ -89,6 +82,7 @@ pub proof fn bar_keeps_its_shape(factor: Factor, raw: Bar, bar: Bar) {
   claim if raw.low <= raw.open <= raw.high { bar.low <= bar.open <= bar.high }
   claim if raw.low <= raw.close <= raw.high { bar.low <= bar.close <= bar.high }
 
+  // Each pair of prices keeps its order.
   rounding_keeps_order(factor, raw.low, raw.high, bar.low, bar.high)
   rounding_keeps_order(factor, raw.low, raw.open, bar.low, bar.open)
   rounding_keeps_order(factor, raw.open, raw.high, bar.open, bar.high)
