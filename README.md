@@ -42,8 +42,8 @@ Ordinary prices take two multiplications and no division. bench/main.stet measur
 
 | Work | Time |
 |-|-|
-| A quote, for one instrument | 3 to 5 ns |
-| A quote, for any of 10,000 instruments | 9 to 16 ns |
+| A quote, for one instrument | 3 to 6 ns |
+| A quote, for any of 10,000 instruments | 10 to 18 ns |
 | 30 years of daily bars (7,560) | 20 to 50 µs |
 | 10 years of minute bars (982,800) | 7 to 9 ms |
 

@@ -1,5 +1,4 @@
 // A factor that's been prepared so that ordinary prices need no division.
-import hint
 import u128
 import ./factor { Factor, Ticks }
 
@@ -55,9 +54,7 @@ pub inline fn Multiplier.apply_fast(self, price: Ticks) -> Ticks {
 pub inline fn Multiplier.apply(self, price: Ticks) -> Ticks? {
   claim @factor.gives(price, result)
 
-  if @is_fast(price) { return @apply_fast(price) }
-  hint.cold_path()
-  @factor.apply(price)
+  if @is_fast(price) { @apply_fast(price) } else { @factor.apply(price) }
 }
 
 // Rounding `price * fixed / 2^64` gives the same ticks as rounding the true product.

@@ -1,5 +1,4 @@
 // The market data that gets adjusted.
-import hint
 import ./factor { Factor, Ticks }
 import ./multiplier { Multiplier }
 import ./split { Time }
@@ -43,8 +42,6 @@ pub fn scale_run(
   claim every i in 0..result {
     first <= bars[i].time <= last and out[i].is_adjusted(bars[i], multiplier.factor)
   }
-
-  hint.no_inline()
 
   for index, bar in bars {
     if bar.time < first or bar.time > last { return index }
