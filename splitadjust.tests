@@ -69,10 +69,39 @@ test "a path holds as many splits as its capacity" {
   expect try_add(edit empty, split(2, 1, 30)) == :full
 }
 
-test "a refusal's message says which split it was" {
-  refused = Refused { split: split(1, 10, 20), reason: :factor_overflow }
-  expect "{refused}"
-    == "refused the split of 1 for 10 at time 20: a composed factor would overflow 64 bits"
+// The match has no `else`, so a new reason won't compile until its message is tested.
+test "a refusal's message says which split it was, and why" {
+  reason = each(
+    Reason.invalid,
+    Reason.duplicate,
+    Reason.conflict(split(3, 2, 20)),
+    Reason.full,
+    Reason.factor_overflow,
+    Reason.history_overflow(BarOverflow { index: 7 }),
+  )
+
+  why = match reason {
+    :invalid => "it needs shares on both sides, and a time after the earliest"
+    :duplicate => "it has already been added"
+    :conflict(_) => "it conflicts with 3 for 2 at time 20"
+    :full => "the path's capacity is used up"
+    :factor_overflow => "a composed factor would overflow 64 bits"
+    :history_overflow(_) => "an adjusted price of bar 7 would overflow 64 bits"
+  }
+
+  refused = Refused { split: split(1, 10, 20), reason }
+  expect "{refused}" == "refused the split of 1 for 10 at time 20: {why}"
+}
+
+test "an overflow's message says which price it was" {
+  expect "{PriceOverflow { time: 12 }}" == "an adjusted price at time 12 would overflow 64 bits"
+  expect "{PriceOverflow { time: -5 }}" == "an adjusted price at time -5 would overflow 64 bits"
+  expect "{BarOverflow { index: 3 }}" == "an adjusted price of bar 3 would overflow 64 bits"
+}
+
+test "a message has all 64 bits of a split's numbers" {
+  expect "{split(u64.max_value(), 1 << 63, Int.min_value())}"
+    == "18446744073709551615 for 9223372036854775808 at time -9223372036854775808"
 }
 
 // With few times, splits often meet each other and the basis.
