@@ -28,10 +28,14 @@ internal table Basis.time(self) -> Time {
 
 // A split needs shares on both sides of its ratio, and some time before it.
 internal fn Split.is_valid(self) -> Bool {
+  claim result == not (@new_shares == 0 or @old_shares == 0 or @effective == Int.min_value())
+
   @new_shares >= 1 and @old_shares >= 1 and @effective > Int.min_value()
 }
 
 internal fn Split.has_ratio_of(self, other: Split) -> Bool {
+  claim result == (@new_shares * other.old_shares == other.new_shares * @old_shares)
+
   u128.mul_wide(@new_shares, other.old_shares) == u128.mul_wide(other.new_shares, @old_shares)
 }
 

@@ -125,7 +125,12 @@ pub fn PricePath.add<capacity>(edit self, split: Split, history: [Bar]) fails Re
   claim if fails Refused(refused) {
     match refused.reason {
       :invalid => not split.is_valid()
-      :duplicate | :conflict(_) => before.has_split_at(split.effective)
+      :duplicate => any kept in before.splits() {
+        kept.effective == split.effective and kept.has_ratio_of(split)
+      }
+      :conflict(kept) => before.splits().has(kept)
+        and kept.effective == split.effective
+        and not kept.has_ratio_of(split)
       :full => before.split_count == capacity
       :factor_overflow => periods.overflows(before.periods(), split, @basis.time())
       :history_overflow(overflow) =>

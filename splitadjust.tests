@@ -60,6 +60,25 @@ test "a repeated, conflicting or invalid split is refused" {
   expect try_add(edit path, split(2, 1, Int.min_value())) == :invalid
 }
 
+test "a correction isn't taken for a repeat when only one word of the cross products differs" {
+  (kept, correction) = each(
+    // These give 2^65 and 2^64, which have the same low word.
+    (split(1 << 32, 1 << 31, 10), split(1 << 33, 1 << 33, 10)),
+    // These give 2^32 and 1, which have the same high word.
+    (split(1 << 32, 1, 10), split(1, 1, 10)),
+  )
+
+  var path = PricePath<2>(:latest)
+  path.add(kept, [])
+  expect try_add(edit path, correction) == :conflict(kept)
+}
+
+test "a repeat is recognized when its cross products need more than 64 bits" {
+  var path = PricePath<2>(:latest)
+  path.add(split(3 << 40, 1 << 40, 10), [])
+  expect try_add(edit path, split(3 << 62, 1 << 62, 10)) == :duplicate
+}
+
 test "a path holds as many splits as its capacity" {
   var path = sample_path(:latest), empty = PricePath<0>(:latest)
   path.add(split(2, 1, Int.max_value()), [])
