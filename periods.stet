@@ -112,8 +112,10 @@ pub fn find_overflow(periods: [Period], bars: [Bar]) -> Size? {
   require periods.size >= 1
   claim if result is some(bad) {
     bad < bars.size and bars[bad].overflows(factor_at(periods, bars[bad].time))
-  } else {
-    every bar in bars { not bar.overflows(factor_at(periods, bar.time)) }
+  }
+
+  claim every i in 0..(result else bars.size) {
+    not bars[i].overflows(factor_at(periods, bars[i].time))
   }
 
   bars.find_where(bar => bar.scaled(periods[find(periods, bar.time)].multiplier) is none)

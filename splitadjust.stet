@@ -133,9 +133,21 @@ pub fn PricePath.add<capacity>(edit self, split: Split, history: [Bar]) fails Re
         and not kept.has_ratio_of(split)
       :full => before.split_count == capacity
       :factor_overflow => periods.overflows(before.periods(), split, @basis.time())
-      :history_overflow(overflow) =>
-        overflow.index < history.size and before.would_overflow(split, history[overflow.index])
+      :history_overflow(overflow) => overflow.index < history.size
+        and before.would_overflow(split, history[overflow.index])
+        and every i in 0..overflow.index { not before.would_overflow(split, history[i]) }
     }
+  }
+
+  // Of several causes, a refusal gives the first that `Reason` lists.
+  claim if not split.is_valid() {
+    fails Refused { reason: :invalid, .. }
+  } else if before.has_split_at(split.effective) {
+    fails Refused { reason: :duplicate | :conflict(_), .. }
+  } else if before.split_count == capacity {
+    fails Refused { reason: :full, .. }
+  } else if periods.overflows(before.periods(), split, @basis.time()) {
+    fails Refused { reason: :factor_overflow, .. }
   }
 
   if not split.is_valid() { fail Refused { split, reason: :invalid } }
@@ -153,6 +165,14 @@ pub fn PricePath.add<capacity>(edit self, split: Split, history: [Bar]) fails Re
   }
 
   if periods.find_overflow(slots[..@split_count + 2], history) is some(index) {
+    prove every i in 0..index { not @would_overflow(split, history[i]) } by {
+      factors.product_is_unique(
+        periods.factor_at(slots[..@split_count + 2], history[i].time),
+        @factor_at(history[i].time),
+        split.effect(history[i].time, @basis.time()),
+      )
+    }
+
     fail Refused { split, reason: :history_overflow(BarOverflow { index }) }
   }
 
@@ -167,6 +187,7 @@ pub fn PricePath.adjust_price<capacity>(self, time: Time, price: Ticks) -> Ticks
   claim never frees
   claim fails == @factor_at(time).overflows(price)
   claim if succeeds { @factor_at(time).rounds_to(price, result) }
+  claim if fails PriceOverflow(overflow) { overflow.time == time }
 
   @period_at(time).multiplier.apply(price) else fail PriceOverflow { time }
 }
@@ -182,6 +203,8 @@ pub fn PricePath.adjust_quote<capacity>(self, quote: Quote) -> Quote fails Price
       and factor.rounds_to(quote.bid, result.bid)
       and factor.rounds_to(quote.ask, result.ask)
   }
+
+  claim if fails PriceOverflow(overflow) { overflow.time == quote.time }
 
   quote.scaled(@period_at(quote.time).multiplier) else fail PriceOverflow { time: quote.time }
 }

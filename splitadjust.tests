@@ -88,6 +88,22 @@ test "a path holds as many splits as its capacity" {
   expect try_add(edit empty, split(2, 1, 30)) == :full
 }
 
+test "a split with several faults is refused for the first that Reason lists" {
+  history = [flat_bar(1, 1), flat_bar(1, 1 << 20), flat_bar(1, 1 << 21)]
+  var path = PricePath<2>(:latest)
+  path.add(split(1, 1 << 40, 10), history)
+  expect try_add(edit path, split(0, 1, 10), history) == :invalid
+  expect try_add(edit path, split(1, 1 << 40, 10), history) == :duplicate
+  expect try_add(edit path, split(1, 1 << 40, 20), history) == :factor_overflow
+  expect try_add(edit path, split(1, 8, 20), history) == :history_overflow(BarOverflow { index: 1 })
+
+  // A 1 for 1 split takes the last place.
+  path.add(split(1, 1, 30), history)
+  expect try_add(edit path, split(0, 1, 20), history) == :invalid
+  expect try_add(edit path, split(1, 1 << 40, 30), history) == :conflict(split(1, 1, 30))
+  expect try_add(edit path, split(1, 1 << 40, 20), history) == :full
+}
+
 // The match has no `else`, so a new reason won't compile until its message is tested.
 test "a refusal's message says which split it was, and why" {
   reason = each(
