@@ -57,6 +57,7 @@ pub fn compose_split(periods: [Period], split: Split, basis: Time, edit out: [Pe
     }
   }
 
+  claim if result { is_inserted(splits_of(out), splits_of(periods), split) }
   claim if not result { overflows(periods, split, basis) }
 
   cut = find(periods, split.effective)
@@ -72,6 +73,7 @@ pub fn compose_split(periods: [Period], split: Split, basis: Time, edit out: [Pe
   }
 
   proof pieces_are_composed(out, periods, split, basis)
+  proof pieces_keep_their_splits(out, periods, split, basis)
   true
 }
 
@@ -136,6 +138,16 @@ pub spec fn has_split_at(periods: [Period], time: Time) -> Bool {
   any period in periods { period.opening.effective == time }
 }
 
+// The splits that open the periods, with the oldest first.
+pub spec fn splits_of(periods: [Period]) -> [Split] {
+  range_list(0, periods.size - 1).map(i => periods[periods.size - 2 - i].opening)
+}
+
+// Whether `after` is `before` with the split put in somewhere.
+pub spec fn is_inserted(after: [Split], before: [Split], split: Split) -> Bool {
+  any at in 0..=before.size { after == before[..at] + [split] + before[at..] }
+}
+
 // Whether every time's factor is its earlier one, times the split's effect at that time.
 pub spec fn is_composed(after: [Period], before: [Period], split: Split, basis: Time) -> Bool {
   every time: Time {
@@ -184,4 +196,13 @@ proof fn pieces_are_composed(after: [Period], before: [Period], split: Split, ba
     prove source == if at <= cut { at } else { at - 1 }
     prove split.effect(time, basis) == split.effect(after[at].opening.effective, basis)
   }
+}
+
+proof fn pieces_keep_their_splits(after: [Period], before: [Period], split: Split, basis: Time) {
+  require is_ordered(before), split.is_valid(), after.size == before.size + 1
+  require every at in 0..after.size { is_piece(after[at], at, before, split, basis) }
+  claim is_inserted(splits_of(after), splits_of(before), split)
+
+  older = before.size - 1 - find(before, split.effective)
+  prove splits_of(after) == splits_of(before)[..older] + [split] + splits_of(before)[older..]
 }

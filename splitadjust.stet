@@ -70,7 +70,7 @@ pub BarOverflow is Shown {
 }
 
 pub fn PricePath.new<capacity>(basis: Basis) -> PricePath<capacity> {
-  claim result.basis == basis and result.split_count == 0
+  claim result.basis == basis and result.split_count == 0 and result.splits().is_empty()
   claim every time: Time { result.factor_at(time) == Factor.one() }
 
   PricePath { basis, split_count: 0, slots: [periods.all_time(); capacity + 1] }
@@ -89,6 +89,9 @@ pub fn PricePath.factor_at<capacity>(self, time: Time) -> Factor {
 
 // Returns a new list of the splits as they were given, with the oldest first.
 pub fn PricePath.splits<capacity>(self) -> List<Split> {
+  claim result == periods.splits_of(@periods()) and result.size == @split_count
+  claim every i in 1..result.size { result[i - 1].effective < result[i].effective }
+
   List.filled_by(@split_count, i => @slots[@split_count - 1 - i].opening)
 }
 
@@ -106,6 +109,9 @@ pub fn PricePath.add<capacity>(edit self, split: Split, history: [Bar]) fails Re
   claim if succeeds {
     @basis == before.basis and @split_count == before.split_count + 1
   }
+
+  // The split is kept just as it was given, and so are those that were there.
+  claim if succeeds { periods.is_inserted(@splits(), before.splits(), split) }
 
   claim if succeeds {
     periods.is_composed(@periods(), before.periods(), split, @basis.time())

@@ -105,6 +105,14 @@ test "a split with several faults is refused for the first that Reason lists" {
 }
 
 // The match has no `else`, so a new reason won't compile until its message is tested.
+test "splits are listed as they were given, with the oldest first" {
+  var path = PricePath<3>(:latest)
+  expect path.splits().is_empty()
+  for given in [split(6, 4, 20), split(5, 5, 30), split(10, 100, -10)] { path.add(given, []) }
+  expect try_add(edit path, split(3, 2, 20)) == :duplicate
+  expect path.splits() == [split(10, 100, -10), split(6, 4, 20), split(5, 5, 30)]
+}
+
 test "a refusal's message says which split it was, and why" {
   reason = each(
     Reason.invalid,
