@@ -3,9 +3,10 @@
 // A list of periods has the newest first, so that a live quote finds its own at once. It ends with
 // the period before every split.
 import ./factor { Factor, has_product }
+import ./holding { is_inserted }
 import ./multiplier { Multiplier }
 import ./prices { Bar }
-import ./split { Split, Time }
+import ./split { Basis, Split, Time }
 
 // A period lasts from the split that opens it until the next one.
 pub data Period { opening: Split, multiplier: Multiplier }
@@ -143,9 +144,11 @@ pub spec fn splits_of(periods: [Period]) -> [Split] {
   range_list(0, periods.size - 1).map(i => periods[periods.size - 2 - i].opening)
 }
 
-// Whether `after` is `before` with the split put in somewhere.
-pub spec fn is_inserted(after: [Split], before: [Split], split: Split) -> Bool {
-  any at in 0..=before.size { after == before[..at] + [split] + before[at..] }
+// Whether the splits are valid, and the factor at every time is their exact product.
+pub spec fn is_exact(periods: [Period], basis: Basis) -> Bool {
+  every split in splits_of(periods) { split.is_valid() } and every time: Time {
+    holding.is_factor_of(factor_at(periods, time), splits_of(periods), basis, time)
+  }
 }
 
 // Whether every time's factor is its earlier one, times the split's effect at that time.
@@ -205,4 +208,25 @@ proof fn pieces_keep_their_splits(after: [Period], before: [Period], split: Spli
 
   older = before.size - 1 - find(before, split.effective)
   prove splits_of(after) == splits_of(before)[..older] + [split] + splits_of(before)[older..]
+}
+
+pub proof fn composing_stays_exact(after: [Period], before: [Period], split: Split, basis: Basis) {
+  require is_ordered(before), is_ordered(after), is_exact(before, basis), split.is_valid()
+  require is_inserted(splits_of(after), splits_of(before), split)
+  require is_composed(after, before, split, basis.time())
+  claim is_exact(after, basis)
+
+  prove every time: Time {
+    holding.is_factor_of(factor_at(after, time), splits_of(after), basis, time)
+  } by {
+    holding.composed_is_factor(
+      splits_of(after),
+      splits_of(before),
+      split,
+      basis,
+      time,
+      factor_at(after, time),
+      factor_at(before, time),
+    )
+  }
 }

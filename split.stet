@@ -26,6 +26,13 @@ internal table Basis.time(self) -> Time {
   :as_of(time) => time
 }
 
+// That time is on the right side of every split.
+claim every basis: Basis {
+  every split: Split {
+    if split.is_valid() { split.shares_at(basis.time()) == split.shares_on(basis) }
+  }
+}
+
 // A split needs shares on both sides of its ratio, and some time before it.
 internal fn Split.is_valid(self) -> Bool {
   claim result == not (@new_shares == 0 or @old_shares == 0 or @effective == Int.min_value())
@@ -54,4 +61,14 @@ internal fn Split.effect(self, time: Time, basis: Time) -> Factor {
 // The size at this time of a holding that was `old_shares` before the split.
 pub spec fn Split.shares_at(self, time: Time) -> Int {
   if time >= @effective { @new_shares } else { @old_shares }
+}
+
+// The size of that holding on a basis. This says what each basis means, so it mustn't call
+// `Basis.time`.
+pub spec fn Split.shares_on(self, basis: Basis) -> Int {
+  match basis {
+    :original => @old_shares
+    :latest => @new_shares
+    :as_of(time) => @shares_at(time)
+  }
 }

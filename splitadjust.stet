@@ -8,6 +8,7 @@ pub module
 must not panic
 
 import ./factor as factors
+import ./holding
 import ./periods { Period }
 import ./prices
 import ./split as splits
@@ -28,6 +29,7 @@ pub type PricePath<capacity> {
   slots: [Period; capacity + 1],
 } where split_count <= capacity
   claim periods.is_ordered(@slots[..@split_count + 1])
+  claim periods.is_exact(@slots[..@split_count + 1], @basis)
 
 // Says which split was refused, and why.
 pub data Refused { split: Split, reason: Reason }
@@ -84,6 +86,8 @@ fn PricePath.period_at<capacity>(self, time: Time) -> read Period {
 
 // Returns the exact factor that a raw price at this time is multiplied by.
 pub fn PricePath.factor_at<capacity>(self, time: Time) -> Factor {
+  claim holding.is_factor_of(result, @splits(), @basis, time)
+
   periods.factor_at(@periods(), time)
 }
 
@@ -91,6 +95,7 @@ pub fn PricePath.factor_at<capacity>(self, time: Time) -> Factor {
 pub fn PricePath.splits<capacity>(self) -> List<Split> {
   claim result == periods.splits_of(@periods()) and result.size == @split_count
   claim every i in 1..result.size { result[i - 1].effective < result[i].effective }
+  claim every split in result { split.is_valid() }
 
   List.filled_by(@split_count, i => @slots[@split_count - 1 - i].opening)
 }
@@ -111,7 +116,7 @@ pub fn PricePath.add<capacity>(edit self, split: Split, history: [Bar]) fails Re
   }
 
   // The split is kept just as it was given, and so are those that were there.
-  claim if succeeds { periods.is_inserted(@splits(), before.splits(), split) }
+  claim if succeeds { holding.is_inserted(@splits(), before.splits(), split) }
 
   claim if succeeds {
     periods.is_composed(@periods(), before.periods(), split, @basis.time())
@@ -182,6 +187,7 @@ pub fn PricePath.add<capacity>(edit self, split: Split, history: [Bar]) fails Re
     fail Refused { split, reason: :history_overflow(BarOverflow { index }) }
   }
 
+  proof periods.composing_stays_exact(slots[..@split_count + 2], @periods(), split, @basis)
   @slots = slots
   @split_count += 1
 }

@@ -1,0 +1,102 @@
+// What a list of splits should do to prices, worked out from a holding of shares that goes through
+// them all. This file is only for proofs, and knows nothing of how a path stores its factors.
+import ./factor { Factor }
+import ./split { Basis, Split, Time }
+
+// Whether a factor is the exact product of these splits for a price at `time`: at the adjusted
+// price, the holding on the basis is worth what the holding at that time was at the raw price.
+pub spec fn is_factor_of(factor: Factor, splits: [Split], basis: Basis, time: Time) -> Bool {
+  factor.numerator * shares_on(splits, basis) == factor.denominator * shares_at(splits, time)
+}
+
+// The holding starts as the product of every `old_shares`, so it's always a whole number.
+pub spec fn shares_at(splits: [Split], time: Time) -> Int {
+  product(splits.map(split => split.shares_at(time)))
+}
+
+pub spec fn shares_on(splits: [Split], basis: Basis) -> Int {
+  product(splits.map(split => split.shares_on(basis)))
+}
+
+pub spec fn product(numbers: [Int]) -> Int {
+  last = numbers.last() else return 1
+  product(numbers[..numbers.size - 1]) * last
+}
+
+// Whether `after` is `before` with the split put in somewhere.
+pub spec fn is_inserted(after: [Split], before: [Split], split: Split) -> Bool {
+  any at in 0..=before.size { after == before[..at] + [split] + before[at..] }
+}
+
+proof fn product_without(numbers: [Int], at: Int) {
+  require 0 <= at < numbers.size
+  claim product(numbers) == product(numbers.without(at)) * numbers[at]
+
+  if at < numbers.size - 1 { product_without(numbers[..numbers.size - 1], at) }
+}
+
+// A split multiplies the holding in the same way wherever it goes in the list.
+proof fn inserted_shares(after: [Split], before: [Split], split: Split, basis: Basis, time: Time) {
+  require is_inserted(after, before, split)
+  claim shares_at(after, time) == shares_at(before, time) * split.shares_at(time)
+  claim shares_on(after, basis) == shares_on(before, basis) * split.shares_on(basis)
+
+  prove every at in 0..=before.size {
+    if after == before[..at] + [split] + before[at..] {
+      shares_at(after, time) == shares_at(before, time) * split.shares_at(time)
+        and shares_on(after, basis) == shares_on(before, basis) * split.shares_on(basis)
+    }
+  } by {
+    product_without(after.map(each => each.shares_at(time)), at)
+    product_without(after.map(each => each.shares_on(basis)), at)
+    prove after.map(each => each.shares_at(time)).without(at)
+      == before.map(each => each.shares_at(time))
+    prove after.map(each => each.shares_on(basis)).without(at)
+      == before.map(each => each.shares_on(basis))
+  }
+}
+
+// Composing a split's effect onto the factor of some splits gives the factor of them all.
+pub proof fn composed_is_factor(
+  after: [Split],
+  before: [Split],
+  split: Split,
+  basis: Basis,
+  time: Time,
+  composed: Factor,
+  earlier: Factor,
+) {
+  require split.is_valid(), is_inserted(after, before, split)
+  require is_factor_of(earlier, before, basis, time)
+  require composed.is_product(earlier, split.effect(time, basis.time()))
+  claim is_factor_of(composed, after, basis, time)
+
+  inserted_shares(after, before, split, basis, time)
+  ratios_multiply(
+    composed,
+    earlier,
+    split.effect(time, basis.time()),
+    shares_at(before, time),
+    shares_on(before, basis),
+    split.shares_at(time),
+    split.shares_on(basis),
+  )
+}
+
+proof fn ratios_multiply(
+  composed: Factor,
+  a: Factor,
+  b: Factor,
+  a_top: Int,
+  a_bottom: Int,
+  b_top: Int,
+  b_bottom: Int,
+) {
+  require composed.is_product(a, b)
+  require a.numerator * a_bottom == a.denominator * a_top
+  require b.numerator * b_bottom == b.denominator * b_top
+  claim composed.numerator * (a_bottom * b_bottom) == composed.denominator * (a_top * b_top)
+
+  difference = composed.numerator * (a_bottom * b_bottom) - composed.denominator * (a_top * b_top)
+  prove difference * (a.denominator * b.denominator) == 0
+}
