@@ -158,3 +158,37 @@ proof fn cancelled_product(a: Factor, b: Factor, left: Factor, right: Factor) {
     left.numerator, right.numerator, left.denominator, right.denominator,
   )
 }
+
+// An adjusted price depends only on the exact value of the price times the factor.
+pub proof fn equal_values_round_alike(
+  a: Factor,
+  a_price: Ticks,
+  a_adjusted: Ticks?,
+  b: Factor,
+  b_price: Ticks,
+  b_adjusted: Ticks?,
+) {
+  require a_price * a.numerator * b.denominator == b_price * b.numerator * a.denominator
+  require a.gives(a_price, a_adjusted), b.gives(b_price, b_adjusted)
+  claim a_adjusted == b_adjusted
+
+  // Each test in `gives` compares the value with some number of half ticks.
+  x = 2 * a_price * a.numerator
+  y = 2 * b_price * b.numerator
+  equal_ratios_compare_alike(x, a.denominator, y, b.denominator, 0)
+  equal_ratios_compare_alike(x, a.denominator, y, b.denominator, 2 * Int.max_value() + 1)
+  equal_ratios_compare_alike(x, a.denominator, y, b.denominator, 2 * Int.min_value() - 1)
+  if a_adjusted is some(ticks) {
+    equal_ratios_compare_alike(x, a.denominator, y, b.denominator, 2 * ticks - 1)
+    equal_ratios_compare_alike(x, a.denominator, y, b.denominator, 2 * ticks + 1)
+    prove b.rounds_to(b_price, ticks)
+  }
+}
+
+proof fn equal_ratios_compare_alike(x: Int, x_unit: Int, y: Int, y_unit: Int, limit: Int) {
+  require x_unit >= 1, y_unit >= 1, x * y_unit == y * x_unit
+  claim (x < limit * x_unit) == (y < limit * y_unit)
+  claim (x > limit * x_unit) == (y > limit * y_unit)
+
+  prove (x - limit * x_unit) * y_unit == (y - limit * y_unit) * x_unit
+}

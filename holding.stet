@@ -100,3 +100,40 @@ proof fn ratios_multiply(
   difference = composed.numerator * (a_bottom * b_bottom) - composed.denominator * (a_top * b_top)
   prove difference * (a.denominator * b.denominator) == 0
 }
+
+pub proof fn shares_are_positive(splits: [Split], basis: Basis) {
+  require every split in splits { split.is_valid() }
+  claim shares_on(splits, basis) >= 1
+}
+
+// As a split takes effect, the factor changes by just its ratio.
+pub proof fn factor_steps_by_ratio(
+  splits: [Split],
+  basis: Basis,
+  split: Split,
+  earlier: Factor,
+  later: Factor,
+) {
+  require splits.has(split), every each in splits { each.is_valid() }
+  require every j in 0..splits.size {
+    every i in 0..j { splits[i].effective < splits[j].effective }
+  }
+
+  require is_factor_of(earlier, splits, basis, split.effective - 1)
+  require is_factor_of(later, splits, basis, split.effective)
+  claim earlier.numerator * later.denominator * split.new_shares
+    == later.numerator * earlier.denominator * split.old_shares
+
+  index = splits.find(split) else return
+  before = splits.map(each => each.shares_at(split.effective - 1))
+  after = splits.map(each => each.shares_at(split.effective))
+  product_without(before, index)
+  product_without(after, index)
+  prove before.without(index) == after.without(index)
+  prove product(before) * split.new_shares == product(after) * split.old_shares
+
+  shares_are_positive(splits, basis)
+  difference = earlier.numerator * later.denominator * split.new_shares
+    - later.numerator * earlier.denominator * split.old_shares
+  prove difference * shares_on(splits, basis) == 0
+}

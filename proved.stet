@@ -1,6 +1,7 @@
 // Laws about several calls. This file is only here for its proofs, and users can't import it.
 import ./factor { Factor, Ticks }
-import ./splitadjust { Bar, PricePath, Quote }
+import ./holding
+import ./splitadjust { Bar, PricePath, Quote, Split, Time }
 
 // Applies the factors in turn, and also as one composed factor. Returns both prices, or none if a
 // step had to round or something overflowed.
@@ -88,4 +89,57 @@ pub proof fn bar_keeps_its_shape(factor: Factor, raw: Bar, bar: Bar) {
   rounding_keeps_order(factor, raw.open, raw.high, bar.open, bar.high)
   rounding_keeps_order(factor, raw.low, raw.close, bar.low, bar.close)
   rounding_keeps_order(factor, raw.close, raw.high, bar.close, bar.high)
+}
+
+// Prices that are already in the shares of the basis come back as they were.
+pub proof fn basis_is_unchanged<capacity>(path: PricePath<capacity>, time: Time, price: Ticks) {
+  require every split in path.splits() {
+    match path.basis {
+      :original => time < split.effective
+      :latest => time >= split.effective
+      :as_of(then) => (time < split.effective) == (then < split.effective)
+    }
+  }
+
+  claim path.factor_at(time) == Factor.one()
+  claim path.adjust_price(time, price) == price
+
+  splits = path.splits()
+  prove splits.map(split => split.shares_at(time))
+    == splits.map(split => split.shares_on(path.basis))
+  holding.shares_are_positive(splits, path.basis)
+  shares = holding.shares_on(splits, path.basis)
+  factor.same_value_is_equal(path.factor_at(time), Factor.one(), shares, shares)
+}
+
+// What `adjust_price` gives, or none if it fails.
+pub fn adjusted<capacity>(path: PricePath<capacity>, time: Time, price: Ticks) -> Ticks? {
+  some(path.adjust_price(time, price)) catch _ { none }
+}
+
+// A chart never jumps at a split: a raw price that moves by just the split's ratio is flat once
+// it's adjusted, whatever other splits there are.
+pub proof fn no_jump_at_a_split<capacity>(
+  path: PricePath<capacity>,
+  split: Split,
+  before: Ticks,
+  after: Ticks,
+) {
+  require path.splits().has(split), before * split.old_shares == after * split.new_shares
+  claim adjusted(path, split.effective - 1, before) == adjusted(path, split.effective, after)
+
+  earlier = path.factor_at(split.effective - 1)
+  later = path.factor_at(split.effective)
+  holding.factor_steps_by_ratio(path.splits(), path.basis, split, earlier, later)
+  prove (
+    before * earlier.numerator * later.denominator - after * later.numerator * earlier.denominator
+  ) * split.old_shares == 0
+  factor.equal_values_round_alike(
+    earlier,
+    before,
+    adjusted(path, split.effective - 1, before),
+    later,
+    after,
+    adjusted(path, split.effective, after),
+  )
 }

@@ -258,6 +258,38 @@ test "quotes agree with the model" (basis: Basis, actions: List<Action>, bid: Ti
   }
 }
 
+test "a price that's already on the basis is unchanged" (
+  actions: List<Action>,
+  then: Day,
+  price: Ticks,
+) {
+  latest = path_after(:latest, actions)
+  last = latest.splits().last()?.effective else 0
+  for time in [last, Int.max_value()] { expect latest.adjust_price(time, price) == price }
+
+  original = path_after(:original, actions)
+  first = original.splits().first()?.effective else 0
+  for time in [Int.min_value(), first - 1] { expect original.adjust_price(time, price) == price }
+
+  expect path_after(:as_of(then), actions).adjust_price(then, price) == price
+}
+
+test "the bases hold at the ends of time" {
+  for (basis, expected) in [
+    (Basis.original, [600, 1200, 1200, 3600]),
+    (:as_of(Int.min_value()), [600, 1200, 1200, 3600]),
+    (:as_of(Int.max_value() - 1), [300, 600, 600, 1800]),
+    (:as_of(Int.max_value()), [100, 200, 200, 600]),
+    (:latest, [100, 200, 200, 600]),
+  ] {
+    var path = PricePath<2>(basis)
+    path.add(split(2, 1, Int.min_value() + 1), [])
+    path.add(split(3, 1, Int.max_value()), [])
+    times = [Int.min_value(), Int.min_value() + 1, Int.max_value() - 1, Int.max_value()]
+    expect times.map(time => path.adjust_price(time, 600)) == expected
+  }
+}
+
 fn flat_bar(time: Time, price: Ticks) -> Bar {
   Bar { time, open: price, high: price, low: price, close: price }
 }
