@@ -18,6 +18,15 @@ pub spec fn shares_on(splits: [Split], basis: Basis) -> Int {
   product(splits.map(split => split.shares_on(basis)))
 }
 
+// Applies the splits to a price one at a time. Returns none if a step isn't a whole number of
+// ticks.
+pub spec fn in_turn(splits: [Split], basis: Basis, time: Time, price: Int) -> Int? {
+  split = splits.last() else return price
+  worth = (try in_turn(splits[..splits.size - 1], basis, time, price)) * split.shares_at(time)
+  shares = split.shares_on(basis)
+  if shares >= 1 and worth % shares == 0 { worth / shares } else { none }
+}
+
 pub spec fn product(numbers: [Int]) -> Int {
   last = numbers.last() else return 1
   product(numbers[..numbers.size - 1]) * last
@@ -136,4 +145,72 @@ pub proof fn factor_steps_by_ratio(
   difference = earlier.numerator * later.denominator * split.new_shares
     - later.numerator * earlier.denominator * split.old_shares
   prove difference * shares_on(splits, basis) == 0
+}
+
+proof fn in_turn_keeps_worth(splits: [Split], basis: Basis, time: Time, price: Int) {
+  claim if in_turn(splits, basis, time, price) is some(ticks) {
+    ticks * shares_on(splits, basis) == price * shares_at(splits, time)
+  }
+
+  split = splits.last() else return
+  earlier = splits[..splits.size - 1]
+  in_turn_keeps_worth(earlier, basis, time, price)
+  prove splits == earlier[..earlier.size] + [split] + earlier[earlier.size..]
+  inserted_shares(splits, earlier, split, basis, time)
+  between = in_turn(earlier, basis, time, price) else return
+  ticks = in_turn(splits, basis, time, price) else return
+  prove ticks * split.shares_on(basis) == between * split.shares_at(time)
+}
+
+proof fn product_ignores_order(a: [Int], b: [Int]) {
+  require is_permutation(a, b)
+  claim product(a) == product(b)
+  decreases a.size
+
+  permutation_size(a, b)
+  last = a.last() else return
+  permutation_count_of(a, b, last)
+  prove b.has(last)
+  at = b.find(last) else return
+  product_without(b, at)
+  prove a == a[..a.size - 1] + [last]
+  prove b == b[..at] + [last] + b[at + 1..]
+  prove every x in a[..a.size - 1] + b.without(at) {
+    a[..a.size - 1].count_of(x) == b.without(at).count_of(x)
+  } by {
+    permutation_count_of(a, b, x)
+  }
+
+  product_ignores_order(a[..a.size - 1], b.without(at))
+}
+
+// The factor of some splits takes a price exactly to where they take it in turn, in any order.
+pub proof fn factor_matches_in_turn(
+  factor: Factor,
+  splits: [Split],
+  order: [Split],
+  basis: Basis,
+  time: Time,
+  price: Int,
+) {
+  require is_factor_of(factor, splits, basis, time), every split in splits { split.is_valid() }
+  require is_permutation(order, splits)
+  claim if in_turn(order, basis, time, price) is some(ticks) {
+    ticks * factor.denominator == price * factor.numerator
+  }
+
+  permutation_map(order, splits, split => split.shares_at(time))
+  permutation_map(order, splits, split => split.shares_on(basis))
+  product_ignores_order(
+    order.map(split => split.shares_at(time)),
+    splits.map(split => split.shares_at(time)),
+  )
+  product_ignores_order(
+    order.map(split => split.shares_on(basis)),
+    splits.map(split => split.shares_on(basis)),
+  )
+  in_turn_keeps_worth(order, basis, time, price)
+  shares_are_positive(splits, basis)
+  ticks = in_turn(order, basis, time, price) else return
+  prove (ticks * factor.denominator - price * factor.numerator) * shares_on(splits, basis) == 0
 }

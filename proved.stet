@@ -143,3 +143,47 @@ pub proof fn no_jump_at_a_split<capacity>(
     adjusted(path, split.effective, after),
   )
 }
+
+// A path gives the same price as its splits do one at a time, in any order in which no step has to
+// round. It only fails if that price doesn't fit, however large the steps on the way were.
+pub proof fn path_matches_in_turn<capacity>(
+  path: PricePath<capacity>,
+  order: [Split],
+  time: Time,
+  price: Ticks,
+) {
+  require is_permutation(order, path.splits())
+  claim if holding.in_turn(order, path.basis, time, price) is some(ticks) {
+    if Int.min_value() <= ticks <= Int.max_value() {
+      path.adjust_price(time, price) == ticks
+    } else {
+      adjusted(path, time, price) is none
+    }
+  }
+
+  holding.factor_matches_in_turn(
+    path.factor_at(time),
+    path.splits(),
+    order,
+    path.basis,
+    time,
+    price,
+  )
+  ticks = holding.in_turn(order, path.basis, time, price) else return
+  exact_price_is_given(path.factor_at(time), price, ticks, adjusted(path, time, price))
+}
+
+// That law says nothing where `in_turn` is none, so this shows that it has real cases.
+pub proof fn in_turn_has_cases() {
+  spec forward = Split { effective: 10, new_shares: 3, old_shares: 1 }
+  spec backward = Split { effective: 20, new_shares: 1, old_shares: 10 }
+  claim holding.in_turn([forward, backward], :latest, 0, 300) == 1000
+  claim holding.in_turn([backward, forward], :original, 20, 1000) == 300
+  claim holding.in_turn([forward, backward], :latest, 0, 100) is none
+}
+
+proof fn exact_price_is_given(factor: Factor, price: Int, exact: Int, given: Ticks?) {
+  require exact * factor.denominator == price * factor.numerator, factor.gives(price, given)
+  claim if given is some(ticks) { ticks == exact }
+  claim factor.overflows(price) == not (Int.min_value() <= exact <= Int.max_value())
+}

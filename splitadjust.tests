@@ -225,6 +225,42 @@ test "a price is rounded once, and not at each split" {
   expect sample_path(:latest).adjust_price(0, 100) == 333
 }
 
+type FewSplits = List<(SmallShares, SmallShares, Day)> where it.size <= 6
+
+test "a path gives the price of each split in turn, when no step has to round" (
+  basis: Basis,
+  given: FewSplits,
+  time: Day,
+  lots: i16,
+) {
+  // The raw price is a multiple of each step's denominator, so that no step has to round.
+  var path = PricePath<6>(basis), steps = List<PricePath<1>>(), raw = Int(lots)
+  for (new_shares, old_shares, day) in given {
+    if try_add(edit path, split(new_shares, old_shares, day)) is not none { continue }
+    var step = PricePath<1>(basis)
+    step.add(split(new_shares, old_shares, day), [])
+    steps.push(step)
+    raw *= Int(step.factor_at(time).denominator)
+  }
+
+  var in_turn = raw
+  for step in steps { in_turn = step.adjust_price(time, in_turn) }
+  expect path.adjust_price(time, raw) == in_turn
+  expect path.adjust_quote(Quote { time, bid: raw, ask: raw })
+    == Quote { time, bid: in_turn, ask: in_turn }
+
+  var out = [flat_bar(0, 0)]
+  path.adjust_bars([flat_bar(time, raw)], edit out)
+  expect out == [flat_bar(time, in_turn)]
+}
+
+test "a price is adjusted even if one split alone would take it out of range" {
+  var path = PricePath<2>(:latest)
+  path.add(split(1, 4, 10), [])
+  path.add(split(4, 1, 20), [])
+  expect path.adjust_price(0, Int.max_value()) == Int.max_value()
+}
+
 test "a quote fails if either side would overflow" {
   path = sample_path(:original)
   expect path.adjust_quote(Quote { time: 10, bid: 1, ask: 1 << 62 }) fails PriceOverflow {
