@@ -1,7 +1,7 @@
 // Laws about several calls. This file is only here for its proofs, and users can't import it.
 import ./factor { Factor, Ticks }
 import ./holding
-import ./splitadjust { Bar, PricePath, Quote, Split, Time }
+import ./splitadjust { Bar, Basis, PricePath, Quote, Split, Time }
 
 // Applies the factors in turn, and also as one composed factor. Returns both prices, or none if a
 // step had to round or something overflowed.
@@ -59,7 +59,7 @@ proof fn rounding_keeps_order(
 }
 
 // A handler never sees a crossed market, or a negative price, that the feed didn't send.
-pub fn quote_stays_sane(path: PricePath<16>, raw: Quote) -> Quote {
+pub fn quote_stays_sane<capacity>(path: PricePath<capacity>, raw: Quote) -> Quote {
   claim if succeeds and raw.bid <= raw.ask { result.bid <= result.ask }
   claim if succeeds and raw.bid >= 0 { result.bid >= 0 }
   claim if succeeds and raw.ask >= 0 { result.ask >= 0 }
@@ -68,7 +68,7 @@ pub fn quote_stays_sane(path: PricePath<16>, raw: Quote) -> Quote {
 }
 
 // A trade at the bid is still at the bid, whichever call adjusts it.
-pub fn trade_matches_quote(path: PricePath<16>, raw: Quote) -> Bool {
+pub fn trade_matches_quote<capacity>(path: PricePath<capacity>, raw: Quote) -> Bool {
   claim if succeeds { result }
 
   quote = path.adjust_quote(raw)
@@ -186,4 +186,44 @@ proof fn exact_price_is_given(factor: Factor, price: Int, exact: Int, given: Tic
   require exact * factor.denominator == price * factor.numerator, factor.gives(price, given)
   claim if given is some(ticks) { ticks == exact }
   claim factor.overflows(price) == not (Int.min_value() <= exact <= Int.max_value())
+}
+
+// A generic function is only proved at the sizes that something calls it with. So this list is the
+// capacities at which `PricePath` and the laws above are proved, and README.md repeats it.
+pub fn proved_capacities(basis: Basis, splits: [Split], quote: Quote, bars: [Bar]) {
+  use_everything<0>(basis, splits, quote, bars)
+  use_everything<1>(basis, splits, quote, bars)
+  use_everything<2>(basis, splits, quote, bars)
+  use_everything<3>(basis, splits, quote, bars)
+  use_everything<4>(basis, splits, quote, bars)
+  use_everything<8>(basis, splits, quote, bars)
+  use_everything<16>(basis, splits, quote, bars)
+  use_everything<32>(basis, splits, quote, bars)
+  use_everything<64>(basis, splits, quote, bars)
+  use_everything<128>(basis, splits, quote, bars)
+}
+
+// A new method or law has to be called here, or it won't be proved at those capacities.
+fn use_everything<capacity>(basis: Basis, splits: [Split], quote: Quote, bars: [Bar]) {
+  var path = PricePath<capacity>(basis), out = copy bars
+  for split in splits { path.add(split, bars) }
+  _ = path.splits()
+  _ = path.factor_at(quote.time)
+  _ = adjusted(path, quote.time, quote.bid)
+  _ = quote_stays_sane(path, quote)
+  _ = trade_matches_quote(path, quote)
+  path.adjust_bars(bars, edit out)
+
+  // These steps prove nothing here. They're what has each law proved at this capacity.
+  proof path_matches_in_turn(path, path.splits(), quote.time, quote.bid)
+
+  // An `as_of` path's own time is always on its basis.
+  if basis is :as_of(then) {
+    proof basis_is_unchanged(path, then, quote.bid)
+  }
+
+  // A price of 0 has moved by any ratio.
+  for split in path.splits() {
+    proof no_jump_at_a_split(path, split, 0, 0)
+  }
 }
