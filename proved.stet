@@ -205,6 +205,10 @@ pub fn proved_capacities(basis: Basis, splits: [Split], quote: Quote, bars: [Bar
 
 // A new method or law has to be called here, or it won't be proved at those capacities.
 fn use_everything<capacity>(basis: Basis, splits: [Split], quote: Quote, bars: [Bar]) {
+  // Nothing that a feed sends can crash a handler, or hang it.
+  claim never panics
+  claim terminates
+
   var path = PricePath<capacity>(basis), out = copy bars
   for split in splits { path.add(split, bars) }
   _ = path.splits()
