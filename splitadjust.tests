@@ -51,6 +51,18 @@ test "a factor in the middle of the path can be the one that overflows" {
   expect try_add(edit path, split(1 << 40, 1, 30)) == :factor_overflow
 }
 
+test "near the limit, the order in which splits are added can decide whether they fit" {
+  newest_first = [split(1, 1 << 40, 30), split(1 << 40, 1, 20), split(1 << 40, 1, 10)]
+  var path = PricePath<3>(:latest), again = PricePath<3>(:latest)
+  for action in newest_first { path.add(action, []) }
+  expect path.factor_at(0) == Factor(1, 1 << 40)
+
+  // Without the reverse split, the other two need 80 bits.
+  saved = path.splits()
+  again.add(saved[0], [])
+  expect try_add(edit again, saved[1]) == :factor_overflow
+}
+
 test "a repeated, conflicting or invalid split is refused" {
   var path = sample_path(:latest)
   expect try_add(edit path, split(6, 2, 10)) == :duplicate
@@ -278,6 +290,25 @@ fn path_after(basis: Basis, actions: [Action]) -> PricePath<6> {
   var path = PricePath<6>(basis)
   for action in actions { _ = try_add(edit path, action.split()) }
   path
+}
+
+test "a path can be rebuilt from its splits, by adding them outward from the basis" (
+  then: Day,
+  actions: List<Action>,
+) {
+  (basis, origin) = each(
+    (Basis.original, Int.min_value()),
+    (Basis.latest, Int.max_value()),
+    (Basis.as_of(then), Int(then)),
+  )
+
+  path = path_after(basis, actions)
+  var again = PricePath<6>(basis)
+  for saved in path.splits().sorted_by(s => (i128(s.effective) - origin).abs()) {
+    again.add(saved, [])
+  }
+
+  expect again == path
 }
 
 test "quotes agree with the model" (basis: Basis, actions: List<Action>, bid: Ticks, ask: Ticks) {
