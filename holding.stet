@@ -75,6 +75,7 @@ pub proof fn composed_is_factor(
   composed: Factor,
   earlier: Factor,
 ) {
+  require Int.min_value() <= time <= Int.max_value()
   require split.is_valid(), is_inserted(after, before, split)
   require is_factor_of(earlier, before, basis, time)
   require composed.is_product(earlier, split.effect(time, basis.time()))

@@ -178,7 +178,8 @@ spec fn is_piece(piece: Period, at: Int, before: [Period], split: Split, basis: 
 
 proof fn pieces_are_composed(after: [Period], before: [Period], split: Split, basis: Time) {
   require is_ordered(before), split.is_valid(), not has_split_at(before, split.effective)
-  require after.size == before.size + 1
+  require after.size == before.size + 1, after.size <= Size.max_items()
+  require Int.min_value() <= basis <= Int.max_value()
   require every at in 0..after.size { is_piece(after[at], at, before, split, basis) }
   claim is_ordered(after) and is_composed(after, before, split, basis)
   claim every time: Time {
@@ -202,7 +203,9 @@ proof fn pieces_are_composed(after: [Period], before: [Period], split: Split, ba
 }
 
 proof fn pieces_keep_their_splits(after: [Period], before: [Period], split: Split, basis: Time) {
-  require is_ordered(before), split.is_valid(), after.size == before.size + 1
+  require is_ordered(before), split.is_valid()
+  require after.size == before.size + 1, after.size <= Size.max_items()
+  require Int.min_value() <= basis <= Int.max_value()
   require every at in 0..after.size { is_piece(after[at], at, before, split, basis) }
   claim is_inserted(splits_of(after), splits_of(before), split)
 
@@ -211,6 +214,7 @@ proof fn pieces_keep_their_splits(after: [Period], before: [Period], split: Spli
 }
 
 pub proof fn composing_stays_exact(after: [Period], before: [Period], split: Split, basis: Basis) {
+  require before.size <= Size.max_items(), after.size <= Size.max_items()
   require is_ordered(before), is_ordered(after), is_exact(before, basis), split.is_valid()
   require is_inserted(splits_of(after), splits_of(before), split)
   require is_composed(after, before, split, basis.time())
