@@ -120,9 +120,7 @@ pub proof fn same_value_is_equal(a: Factor, b: Factor, numerator: Int, denominat
   require b.numerator * denominator == b.denominator * numerator
   claim a == b
 
-  prove (a.numerator * b.denominator - b.numerator * a.denominator) * denominator == 0
-  prove a.numerator * b.denominator == b.numerator * a.denominator
-
+  // Each is in lowest terms, so neither has greater terms than the other.
   divisors.lowest_terms_are_least(a.numerator, a.denominator, b.numerator, b.denominator)
   divisors.lowest_terms_are_least(b.numerator, b.denominator, a.numerator, a.denominator)
 }
@@ -175,13 +173,11 @@ pub proof fn equal_values_round_alike(
   // Each test in `gives` compares the value with some number of half ticks.
   x = 2 * a_price * a.numerator
   y = 2 * b_price * b.numerator
-  equal_ratios_compare_alike(x, a.denominator, y, b.denominator, 0)
   equal_ratios_compare_alike(x, a.denominator, y, b.denominator, 2 * Int.max_value() + 1)
   equal_ratios_compare_alike(x, a.denominator, y, b.denominator, 2 * Int.min_value() - 1)
   if a_adjusted is some(ticks) {
     equal_ratios_compare_alike(x, a.denominator, y, b.denominator, 2 * ticks - 1)
     equal_ratios_compare_alike(x, a.denominator, y, b.denominator, 2 * ticks + 1)
-    prove b.rounds_to(b_price, ticks)
   }
 }
 
@@ -189,6 +185,4 @@ proof fn equal_ratios_compare_alike(x: Int, x_unit: Int, y: Int, y_unit: Int, li
   require x_unit >= 1, y_unit >= 1, x * y_unit == y * x_unit
   claim (x < limit * x_unit) == (y < limit * y_unit)
   claim (x > limit * x_unit) == (y > limit * y_unit)
-
-  prove (x - limit * x_unit) * y_unit == (y - limit * y_unit) * x_unit
 }

@@ -134,6 +134,7 @@ pub proof fn factor_steps_by_ratio(
   claim earlier.numerator * later.denominator * split.new_shares
     == later.numerator * earlier.denominator * split.old_shares
 
+  // No other split takes effect at that time, so the two holdings differ only by this one.
   index = splits.find(split) else return
   before = splits.map(each => each.shares_at(split.effective - 1))
   after = splits.map(each => each.shares_at(split.effective))
@@ -143,9 +144,6 @@ pub proof fn factor_steps_by_ratio(
   prove product(before) * split.new_shares == product(after) * split.old_shares
 
   shares_are_positive(splits, basis)
-  difference = earlier.numerator * later.denominator * split.new_shares
-    - later.numerator * earlier.denominator * split.old_shares
-  prove difference * shares_on(splits, basis) == 0
 }
 
 proof fn in_turn_keeps_worth(splits: [Split], basis: Basis, time: Time, price: Int) {
@@ -156,7 +154,6 @@ proof fn in_turn_keeps_worth(splits: [Split], basis: Basis, time: Time, price: I
   split = splits.last() else return
   earlier = splits[..splits.size - 1]
   in_turn_keeps_worth(earlier, basis, time, price)
-  prove splits == earlier[..earlier.size] + [split] + earlier[earlier.size..]
   inserted_shares(splits, earlier, split, basis, time)
   between = in_turn(earlier, basis, time, price) else return
   ticks = in_turn(splits, basis, time, price) else return
@@ -168,20 +165,10 @@ proof fn product_ignores_order(a: [Int], b: [Int]) {
   claim product(a) == product(b)
   decreases a.size
 
-  permutation_size(a, b)
+  // Without one number that they share, the lists are still permutations of each other.
   last = a.last() else return
-  permutation_count_of(a, b, last)
-  prove b.has(last)
   at = b.find(last) else return
   product_without(b, at)
-  prove a == a[..a.size - 1] + [last]
-  prove b == b[..at] + [last] + b[at + 1..]
-  prove every x in a[..a.size - 1] + b.without(at) {
-    a[..a.size - 1].count_of(x) == b.without(at).count_of(x)
-  } by {
-    permutation_count_of(a, b, x)
-  }
-
   product_ignores_order(a[..a.size - 1], b.without(at))
 }
 
@@ -200,18 +187,19 @@ pub proof fn factor_matches_in_turn(
     ticks * factor.denominator == price * factor.numerator
   }
 
-  permutation_map(order, splits, split => split.shares_at(time))
-  permutation_map(order, splits, split => split.shares_on(basis))
+  // The order doesn't change the holding at that time.
   product_ignores_order(
     order.map(split => split.shares_at(time)),
     splits.map(split => split.shares_at(time)),
   )
+
+  // Nor does it change the holding on the basis.
+  permutation_map(order, splits, split => split.shares_on(basis))
   product_ignores_order(
     order.map(split => split.shares_on(basis)),
     splits.map(split => split.shares_on(basis)),
   )
+
   in_turn_keeps_worth(order, basis, time, price)
   shares_are_positive(splits, basis)
-  ticks = in_turn(order, basis, time, price) else return
-  prove (ticks * factor.denominator - price * factor.numerator) * shares_on(splits, basis) == 0
 }

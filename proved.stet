@@ -131,9 +131,6 @@ pub proof fn no_jump_at_a_split<capacity>(
   earlier = path.factor_at(split.effective - 1)
   later = path.factor_at(split.effective)
   holding.factor_steps_by_ratio(path.splits(), path.basis, split, earlier, later)
-  prove (
-    before * earlier.numerator * later.denominator - after * later.numerator * earlier.denominator
-  ) * split.old_shares == 0
   factor.equal_values_round_alike(
     earlier,
     before,
