@@ -109,6 +109,7 @@ pub fn PricePath.add<capacity>(edit self, split: Split, history: [Bar]) fails Re
 
   claim never allocates
   claim never frees
+  claim terminates
   claim if fails { identical(self, before) }
   claim if fails Refused(refused) { refused.split == split }
   claim if succeeds {
@@ -197,6 +198,7 @@ pub fn PricePath.adjust_price<capacity>(self, time: Time, price: Ticks) -> Ticks
     fails PriceOverflow {
   claim never allocates
   claim never frees
+  claim terminates
   claim fails == @factor_at(time).overflows(price)
   claim if succeeds { @factor_at(time).rounds_to(price, result) }
   claim if fails PriceOverflow(overflow) { overflow.time == time }
@@ -208,6 +210,7 @@ pub fn PricePath.adjust_price<capacity>(self, time: Time, price: Ticks) -> Ticks
 pub fn PricePath.adjust_quote<capacity>(self, quote: Quote) -> Quote fails PriceOverflow {
   claim never allocates
   claim never frees
+  claim terminates
   spec factor = @factor_at(quote.time)
   claim fails == (factor.overflows(quote.bid) or factor.overflows(quote.ask))
   claim if succeeds {
@@ -230,6 +233,7 @@ pub fn PricePath.adjust_bars<capacity>(self, bars: [Bar], edit out: [Bar]) fails
   require out.size == bars.size
   claim never allocates
   claim never frees
+  claim terminates
   claim if succeeds {
     every i, bar in bars { out[i].is_adjusted(bar, @factor_at(bar.time)) }
   }
