@@ -48,15 +48,30 @@ Ordinary prices take two multiplications and no division. bench/main.stet measur
 | 10 years of minute bars (982,800) | 7 to 9 ms |
 
 ## What's proved
+**Factors**
 - Every factor is in lowest terms. Composing two gives their exact product, and fails only if no 64-bit ratio equals it.
-- A new path's factor is 1. An accepted split multiplies it by exactly that split's ratio, at just the times on the other side of the split from the basis, and leaves every bar of `history` in range.
-- A refused split changes nothing, and the refusal names it. A second split at one time is always refused, and no split is refused for an overflow that wouldn't happen.
-- Each adjusted price of a quote or a bar is the nearest tick, with a half going away from zero. Adjusting fails just when that tick doesn't fit in 64 bits.
-- For any number of factors, the composed one gives the same price as each in turn, if it fits and no step has to round.
+- At every time, a path's factor is the exact product of the splits that `splits()` lists, on the path's basis.
+- `splits()` lists every accepted split just as it was given, and no others, with the oldest first.
+
+**Refusals**
+- A refused split changes nothing. The refusal names it, and gives the first reason that's true of it. If none is, the split is accepted, and every bar of `history` is still in range.
+- A second split at one time is always refused. A valid one is a `:duplicate` if its ratio is exactly that of the first, and otherwise a `:conflict` that names the first.
+
+**Prices**
+- Each adjusted price of a quote or a bar is the nearest tick, with a half going away from zero. Adjusting fails just when that tick doesn't fit in 64 bits, and the failure has the price's time, or the index of the first such bar.
+- A price that's already on the basis is unchanged. For `:latest` that's from the last split on, for `:original` it's before the first, and for `:as_of` it's between the same splits as that time.
+- A raw price that moves by just a split's ratio, as the split takes effect, is flat once it's adjusted.
+- A path gives the same price as applying its splits one at a time, in any order in which no step has to round. So does composing a list of `Factor`s yourself, if nothing overflows on the way.
 - A bid that was at or below its ask stays so, and a bar's open and close stay between its low and high.
-- Adjusting a quote, a price or bars, and adding a split, never allocates or frees memory.
+
+**Running**
+- Adjusting a quote, a price or bars, and adding a split, never allocates or frees memory. The compiler checks that in this package's native build, and not in an importer's or for JavaScript.
 - No call panics, given arguments of the right types and an `out` as long as `bars`. That size, and that a `Factor`'s terms aren't zero, are checked at run time where the caller hasn't proved them.
+- Adding a split and adjusting always come to an end.
 
-The arithmetic and the work on periods are proved for any number of splits. `PricePath`, which holds their buffer, is proved at capacity 16 and a few small ones.
+### Where the proofs stop
+The arithmetic and the work on periods are proved for any number of splits. `PricePath`, which holds their buffer, is proved at capacities **0, 1, 2, 3, 4, 8, 16, 32, 64 and 128**, and so is all that's said above about a path. Any other capacity runs the same source. To prove a call at yours, put a claim on your own function that makes it, as test/importer.sh does at 20.
 
-These are only tested: which time `:original`, `:latest` and `:as_of` stand for, which splits are invalid, telling a duplicate from a conflict, `splits()`, the time in a `PriceOverflow`, and the messages. The tests also compare factors, refusals and prices with a plain model in big integers.
+The proofs take the claims of Stet's standard library as given. They can't tell whether your times are right, or whether a bar spans a split, and `add` only protects the bars that you pass it.
+
+The words of the messages, and how a `Factor` or a `Split` prints, are only tested. So are the example above, and the order for restoring a path that NOTES.md gives. The tests also compare factors, refusals and prices with a plain model in big integers, at capacities 6 and 100.
