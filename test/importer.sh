@@ -12,13 +12,34 @@ stet new "$work/importer" tool empty
 cd "$work/importer"
 stet add "$package" market/splitadjust
 
-sed -n '/^```stet$/,/^```$/p' "$package/README.md" | grep -v '^```' > src/main.stet
-printed=$(stet run src/main.stet)
-if [ "$printed" != "10033 10000 10002" ]; then
-  echo "README.md's example printed: $printed"
-  exit 1
-fi
+sed -n '/^```stet$/,/^```$/p' "$package/README.md" | grep -v '^```' > "$work/example"
 
+# Runs the example after a sed edit, and checks its exit code, what it prints and how its log ends.
+expect_example() {
+  sed "$1" "$work/example" > src/main.stet
+  stet build --dev -o "$work/main" > /dev/null
+  code=0
+  printed=$("$work/main" 2> "$work/log") || code=$?
+  logged=$(sed 's/.*: //; s/"$//' "$work/log")
+  if [ "$code|$printed|$logged" != "$2|$3|$4" ]; then
+    echo "After '$1', README.md's example exited with $code, printed '$printed' and logged '$logged'"
+    failed=1
+  fi
+}
+
+# Returns the edit that runs a statement on the path before the example's own split is added.
+earlier() { echo "s/^  var path = .*/&; $1/"; }
+
+failed=0
+expect_example '' 0 '10033 10000 10002' ''
+
+# Callers copy the example, so it mustn't give out prices from a path that lacks a split.
+expect_example "$(earlier 'path.add(Split { effective: 5, new_shares: 1, old_shares: 100 }, raw)')" \
+  1 '' 'it conflicts with 1 for 100 at time 5'
+
+[ "$failed" = 0 ]
+
+cp "$work/example" src/main.stet
 cat >> src/main.stet <<'STET'
 
 pub fn record(edit path: PricePath<20>, split: Split) {
