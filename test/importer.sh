@@ -27,15 +27,24 @@ expect_example() {
   fi
 }
 
-# Returns the edit that runs a statement on the path before the example's own split is added.
+# These make an edit that runs a statement before the example's split, or changes that split's ratio.
 earlier() { echo "s/^  var path = .*/&; $1/"; }
+ratio() { echo "s/new_shares: 3, old_shares: 1/new_shares: $1, old_shares: $2/"; }
 
 failed=0
 expect_example '' 0 '10033 10000 10002' ''
 
-# Callers copy the example, so it mustn't give out prices from a path that lacks a split.
+# Callers copy the example, so it has to give prices just when the path has its split. That's so
+# after a repeat, and after no other refusal. There's a case here for each Reason.
+expect_example "$(earlier 'path.add(Split { effective: 5, new_shares: 6, old_shares: 2 }, raw)')" \
+  0 '10033 10000 10002' 'it has already been added'
+expect_example "$(ratio 0 1)" 1 '' 'it needs shares on both sides, and a time after the earliest'
 expect_example "$(earlier 'path.add(Split { effective: 5, new_shares: 1, old_shares: 100 }, raw)')" \
   1 '' 'it conflicts with 1 for 100 at time 5'
+expect_example 's/PricePath<16>/PricePath<0>/' 1 '' "the path's capacity is used up"
+expect_example "$(earlier 'path.add(Split { effective: 9, new_shares: 1 << 63, old_shares: 1 }, raw)')" \
+  1 '' 'a composed factor would overflow 64 bits'
+expect_example "$(ratio 1 '1 << 62')" 1 '' 'an adjusted price of bar 0 would overflow 64 bits'
 
 [ "$failed" = 0 ]
 
