@@ -12,6 +12,8 @@ fn main() {
   // Room for 16 splits, with every price in the shares that there are after the last one.
   var path = PricePath<16>(:latest)
   path.add(Split { effective: 5, new_shares: 3, old_shares: 1 }, raw) catch refused {
+    // Without the split, prices would be out by its ratio. So only a repeat is safe to ignore.
+    if refused.reason is not :duplicate { fail refused }
     Log.line("{refused}")  // This says which split it was, and why.
   }
 
@@ -35,6 +37,7 @@ demo/main.stet is a longer example. Build it with `stet build demo/main.stet -o 
 
 - A time is an Int in any unit. A price at a split's `effective` time is already in the new shares, and a bar mustn't span a split.
 - A factor's terms are unsigned 64-bit integers. Prices are signed, and round half away from zero.
+- A path doesn't remember a refusal, and goes on adjusting without that split. So after any but a `:duplicate`, stop using that instrument's prices until you've dealt with it.
 - Keep your raw prices, and adjust from those after each new split, so that nothing is rounded twice.
 
 ## Speed

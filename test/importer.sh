@@ -14,13 +14,13 @@ stet add "$package" market/splitadjust
 
 sed -n '/^```stet$/,/^```$/p' "$package/README.md" | grep -v '^```' > "$work/example"
 
-# Runs the example after a sed edit, and checks its exit code, what it prints and how its log ends.
+# Runs the example after a sed edit, and checks its exit code, its output and the reason that it logs.
 expect_example() {
   sed "$1" "$work/example" > src/main.stet
   stet build --dev -o "$work/main" > /dev/null
   code=0
   printed=$("$work/main" 2> "$work/log") || code=$?
-  logged=$(sed 's/.*: //; s/"$//' "$work/log")
+  logged=$(head -n 1 "$work/log" | sed 's/.*: //; s/"$//')
   if [ "$code|$printed|$logged" != "$2|$3|$4" ]; then
     echo "After '$1', README.md's example exited with $code, printed '$printed' and logged '$logged'"
     failed=1
