@@ -116,7 +116,6 @@ test "a split with several faults is refused for the first that Reason lists" {
   expect try_add(edit path, split(1, 1 << 40, 20), history) == :full
 }
 
-// The match has no `else`, so a new reason won't compile until its message is tested.
 test "splits are listed as they were given, with the oldest first" {
   var path = PricePath<3>(:latest)
   expect path.splits().is_empty()
@@ -125,6 +124,7 @@ test "splits are listed as they were given, with the oldest first" {
   expect path.splits() == [split(10, 100, -10), split(6, 4, 20), split(5, 5, 30)]
 }
 
+// The match has no `else`, so a new reason won't compile until its message is tested.
 test "a refusal's message says which split it was, and why" {
   reason = each(
     Reason.invalid,
