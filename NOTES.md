@@ -17,5 +17,5 @@
 ## Other rules
 - When a split could be refused for several reasons, it gets the first that `Reason` lists. So a repeated split is a `:duplicate` even when the path is full. A `:history_overflow` names the first bar that wouldn't fit.
 - A split may be dated the greatest Int but not the least, which has no time before it.
-- Each split has to fit with those that are already there, so near the 64-bit limit the same splits can be accepted in one order and refused in another. To restore a path from `splits()`, add them outward from the basis, which for `:latest` is newest first. Then no factor overflows.
+- Each split has to fit with those that are already there, in its factors and in `history`, so near the 64-bit limit the same splits can be accepted in one order and refused in another.
 - A 1 for 1 split is accepted, and uses a place in the path.

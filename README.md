@@ -38,6 +38,7 @@ demo/main.stet is a longer example. Build it with `stet build demo/main.stet -o 
 - A time is an Int in any unit. A price at a split's `effective` time is already in the new shares, and a bar mustn't span a split.
 - A factor's terms are unsigned 64-bit integers. Prices are signed, and round half away from zero.
 - A path doesn't remember a refusal, and goes on adjusting without that split. So after any but a `:duplicate`, stop using that instrument's prices until you've dealt with it.
+- To restore a path from `splits()`, add them outward from the basis, which for `:latest` is newest first, and pass `[]` as the history. In another order, or with bars, one can be refused for an overflow that the rest would have undone.
 - Keep your raw prices, and adjust from those after each new split, so that nothing is rounded twice.
 
 ## Speed
@@ -77,4 +78,4 @@ The arithmetic and the work on periods are proved for any number of splits. `Pri
 
 The proofs take the claims of Stet's standard library as given. They can't tell whether your times are right, or whether a bar spans a split, and `add` only protects the bars that you pass it.
 
-The words of the messages, and how a `Factor` or a `Split` prints, are only tested. So are the example above, and the order for restoring a path that NOTES.md gives. The tests also compare factors, refusals and prices with a plain model in big integers, at capacities 6 and 100.
+The words of the messages, and how a `Factor` or a `Split` prints, are only tested. So are the example above, and the way to restore a path. The tests also compare factors, refusals and prices with a plain model in big integers, at capacities 6 and 100.

@@ -311,6 +311,19 @@ test "a path can be rebuilt from its splits, by adding them outward from the bas
   expect again == path
 }
 
+test "a path that's rebuilt outward can be refused for a history that it had accepted" {
+  history = [flat_bar(0, 1 << 62)]
+  var path = PricePath<2>(:latest), again = PricePath<2>(:latest)
+  path.add(split(4, 1, 10), history)
+  path.add(split(1, 4, 20), history)
+
+  // The reverse split comes first now, with nothing yet to cancel it.
+  expect try_add(edit again, split(1, 4, 20), history)
+    == :history_overflow(BarOverflow { index: 0 })
+  for saved in path.splits().reversed() { again.add(saved, []) }
+  expect again == path
+}
+
 test "quotes agree with the model" (basis: Basis, actions: List<Action>, bid: Ticks, ask: Ticks) {
   path = path_after(basis, actions)
   for time in edges(path.splits()) {
