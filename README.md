@@ -69,7 +69,7 @@ Ordinary prices take two multiplications and no division. bench/main.stet measur
 - A bid that was at or below its ask stays so, and a bar's open and close stay between its low and high.
 
 **Running**
-- Adjusting a quote, a price or bars, and adding a split, never allocates or frees memory. The compiler checks that in this package's native build, and not in an importer's or for JavaScript.
+- Adjusting a quote, a price or bars, and adding a split, never allocates or frees memory. The compiler checks that in this package's native build, and not for JavaScript. To have it checked in your own build, put `claim never allocates` and `claim never frees` on your handler, as test/importer.sh does.
 - No call panics, given arguments of the right types and an `out` as long as `bars`. That size, and that a `Factor`'s terms aren't zero, are checked at run time where the caller hasn't proved them.
 - Adding a split and adjusting always come to an end.
 

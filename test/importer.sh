@@ -52,6 +52,8 @@ cp "$work/example" src/main.stet
 cat >> src/main.stet <<'STET'
 
 pub fn record(edit path: PricePath<20>, split: Split) {
+  claim never allocates
+  claim never frees
   claim if succeeds { path.splits().has(split) }
   claim if fails { identical(path, old path) }
 
@@ -59,10 +61,27 @@ pub fn record(edit path: PricePath<20>, split: Split) {
 }
 
 pub fn trade(path: PricePath<20>, time: Int, price: Int) -> Int {
+  claim never allocates
+  claim never frees
   claim fails == path.factor_at(time).overflows(price)
   claim if succeeds { path.factor_at(time).rounds_to(price, result) }
 
   path.adjust_price(time, price)
+}
+
+pub fn on_quote(path: PricePath<20>, quote: Quote) -> Quote {
+  claim never allocates
+  claim never frees
+
+  path.adjust_quote(quote)
+}
+
+pub fn rebuild(path: PricePath<20>, bars: [Bar], edit out: [Bar]) {
+  require out.size == bars.size
+  claim never allocates
+  claim never frees
+
+  path.adjust_bars(bars, edit out)
 }
 STET
 
