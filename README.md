@@ -36,7 +36,8 @@ demo/main.stet is a longer example. Build it with `stet build demo/main.stet -o 
 | `splits()` | Returns a new list of the splits, oldest first, to save them or to build a path on another basis. |
 
 - A time is an Int in any unit. A price at a split's `effective` time is already in the new shares, and a bar mustn't span a split.
-- A factor's terms are unsigned 64-bit integers. Prices are signed, and round half away from zero.
+- A factor's terms are unsigned 64-bit integers, which is room for nine 3% stock dividends and not ten.
+- Prices are signed, and round half away from zero, even to 0. Choose ticks that are fine enough for the smallest adjusted price.
 - A path doesn't remember a refusal, and goes on adjusting without that split. So after any but a `:duplicate`, stop using that instrument's prices until you've dealt with it.
 - To restore a path from `splits()`, add them outward from the basis, which for `:latest` is newest first, and pass `[]` as the history. In another order, or with bars, one can be refused for an overflow that the rest would have undone.
 - Keep your raw prices, and adjust from those after each new split, so that nothing is rounded twice.

@@ -43,6 +43,13 @@ test "a split that would overflow a factor is refused, and later ones still work
   expect try_add(edit path, split(1, 2, 64)) is none
 }
 
+test "a run of small stock dividends overflows a factor" {
+  (new_shares, old_shares, fitting) = each((u64(103), u64(100), 9), (u64(21), u64(20), 14))
+  var path = PricePath<16>(each(Basis.original, Basis.latest))
+  for year in 0..fitting { path.add(split(new_shares, old_shares, year), []) }
+  expect try_add(edit path, split(new_shares, old_shares, fitting)) == :factor_overflow
+}
+
 test "a factor in the middle of the path can be the one that overflows" {
   var path = PricePath<4>(:latest)
   path.add(split(1, 1 << 40, 10), [])
@@ -237,6 +244,16 @@ test "a price is rounded once, and not at each split" {
   expect sample_path(:latest).adjust_price(0, 100) == 333
 }
 
+test "a split is accepted even if it rounds a price to 0 ticks" {
+  var latest = PricePath<1>(:latest), original = PricePath<1>(:original)
+  latest.add(split(480, 1, 10), [flat_bar(0, 2_00)])
+  expect [2_00, 17_00, 21_50].map(price => latest.adjust_price(0, price)) == [0, 4, 4]
+
+  // On the original basis, it's live prices that shrink.
+  original.add(split(1, 480, 10), [flat_bar(10, 2_00)])
+  expect original.adjust_price(10, 2_00) == 0
+}
+
 type FewSplits = List<(SmallShares, SmallShares, Day)> where it.size <= 6
 
 test "a path gives the price of each split in turn, when no step has to round" (
@@ -410,6 +427,13 @@ test "a split is refused if the history would no longer fit" {
 
   // The large bar is already in the new shares here.
   expect try_add(edit path, split(1, 2, 2), history) is none
+}
+
+test "a bar that overflows already blocks a split that doesn't affect it" {
+  var path = PricePath<2>(:latest)
+  path.add(split(1, 10, 20), [])
+  expect try_add(edit path, split(2, 1, 5), [flat_bar(10, Int.max_value())])
+    == :history_overflow(BarOverflow { index: 0 })
 }
 
 fn expected_bar(accepted: [Split], basis: Basis, bar: Bar) -> Bar? {
