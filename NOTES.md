@@ -1,23 +1,39 @@
 # Notes
 
 ## Open questions
-- **When can the adjusted history "no longer be represented exactly"?** We take it to mean that a composed factor, or an adjusted price of one of the bars that the caller passes with the split, would need more than 64 bits. Rounding to a tick isn't a reason to refuse, since the spec asks for it. So a price can lose most of its digits, or round to 0 ticks, with no warning. In cents, after splits that come to 480 for 1, $17.00 and $21.50 both become 4 ticks, and $2.00 becomes 0. On `:original`, reverse splits do that to live quotes. The alternative is to refuse a split that takes a bar's price to 0, though that leaves the path without the split.
-- **Is 64 bits enough for stocks that pay dividends in shares?** The tenth 3% dividend (103 for 100) or the fifteenth 5% one overflows a factor, and we refuse it as the spec says. Such a history can't be put on `:latest` or `:original`. The alternative is wider factors.
-- **Should a bar that overflows already block a new split?** We refuse the split and name the bar, even if the split doesn't affect that bar, so that an accepted split always means that all of `history` can be adjusted. A feed that marks a missing price with the greatest Int would meet this. The alternative is to count only the bars that fitted before.
-- **Which basis is the "one basis"?** The spec doesn't say, so the caller chooses it for each instrument.
-- **Can an instrument have two splits at the same time?** We refuse the second. It's more likely a repeat or a correction than a new action, and composing it would put every price on one side of it out by its ratio. Two real actions at one time, such as a 1 for 100 and then a 100 for 1, have to be given as one ratio. A correction or a cancellation means building a new path.
+None.
 
 ## Rules that must always hold
 1. Every factor is the exact product of its splits, in lowest terms.
 2. A factor or a price that doesn't fit in 64 bits is refused, and never wrapped or rounded to fit. One that fits is never refused as too large.
 3. An adjusted price is the nearest tick to the exact one, and a half goes away from zero.
 4. One composed factor gives the same price as each split in turn, whenever both are exact.
-5. A refused split changes nothing, and the refusal says which split it was.
+5. A refused change (adding, withdrawing, correcting or reloading) changes nothing, and the refusal names a split. No change is refused for an overflow that its result wouldn't have.
 6. Adjusting never turns prices upside down: a bid stays at or below its ask, and a low at or below its high.
-7. Adjusting a quote never allocates or frees memory.
+7. Adjusting a quote or changing a path never allocates or frees memory.
+8. A path's factors and prices depend only on its basis and the splits that it holds, however it came to hold them.
+9. No adjusted price changes outside the span that a withdrawal, a correction or a reload returns.
 
 ## Other rules
-- When a split could be refused for several reasons, it gets the first that `Reason` lists. So a repeated split is a `:duplicate` even when the path is full. A `:history_overflow` names the first bar that wouldn't fit.
+**Limits**
+- The adjusted history can "no longer be represented exactly" only when a factor, or an adjusted price of a bar that the caller passes, would need more than 64 bits. Rounding, even to 0 ticks, is no reason to refuse.
+- Factors stay at 64 bits, so the tenth 3% stock dividend on one side of the basis is refused, as is the fifteenth 5% one.
+- A bar that overflows already blocks any change that leaves it overflowing, even one that doesn't affect it or changes no factor.
+- The caller chooses each instrument's basis, and no change moves it.
+- There's one split at each time. Two real actions at one time have to be given as one ratio.
 - A split may be dated the greatest Int but not the least, which has no time before it.
-- Each split has to fit with those that are already there, in its factors and in `history`, so near the 64-bit limit the same splits can be accepted in one order and refused in another.
 - A 1 for 1 split is accepted, and uses a place in the path.
+
+**Adding**
+- When a split could be refused for several reasons, it gets the first that `Reason` lists. So a repeated split is a `:duplicate` even when the path is full. A `:history_overflow` names the first bar that wouldn't fit.
+- Each added split has to fit with those that are already there, in its factors and in `history`, so near the 64-bit limit the same splits can be accepted in one order and refused in another.
+
+**Withdrawing, correcting and reloading**
+- A withdrawal matches by time and ratio, and frees a place. It's refused as `:invalid` if adding the split would be, as `:not_held` if there's no split at that time, and as a `:conflict` with the held split if the ratio differs. Every refusal names the split as the caller wrote it, so 6 for 2 and not the 3 for 1 that it matched.
+- A correction is one step, and works on a full path. The old split is checked first, as for a withdrawal, and those refusals name it. The rest name the replacement: it's `:invalid`, another held split is at its time (a `:conflict`, whatever the ratio), or something overflows. The replacement is kept as given.
+- A reload leaves just the list's splits, in whatever order they came. An entry with an earlier entry's time and ratio is skipped, and takes no room. The first entry that's `:invalid`, is a `:conflict` with the first entry at its time, or finds the path `:full` refuses the whole reload, and is named.
+- None of the three is ever refused as a `:duplicate`.
+- Overflow is judged after those checks, factors before history, and only on the splits that the path would end up with.
+- For a factor, a reload names the first split, going outward from the basis, beyond which the factor doesn't fit. If there's one on each side, it names the earlier in time. For history, it names the first bar that wouldn't fit, and the split nearest that bar of those between it and the basis.
+- Each returns the first and last times, both included, whose factor differs from before, or none. Some times between them may be unchanged. A span with no start begins at the least Int, and one with no end stops at the greatest.
+- A refusal's message says which kind of change was refused, the split and the reason.
