@@ -78,6 +78,51 @@ pub fn compose_split(periods: [Period], split: Split, basis: Time, edit out: [Pe
   true
 }
 
+// Writes to `out` the periods of a whole list of splits, which has the oldest first. If a factor
+// would overflow, returns the split beyond which it does.
+//
+// This works outward from the basis, so each product on the way is some period's own factor, and
+// nothing overflows that the answer doesn't need.
+pub fn compose_all(splits: [Split], basis: Time, edit out: [Period]) -> Split? {
+  require out.size == splits.size + 1
+
+  in_basis = splits.partition_point(split => split.effective <= basis)
+  var factor = Factor.one()
+  out[splits.size - in_basis] = period_after(splits, in_basis, factor)
+  for at in reverse 0..in_basis {
+    split = splits[at]
+    factor = factor.compose(split.effect(split.effective - 1, basis)) else return split
+    out[splits.size - at] = period_after(splits, at, factor)
+  }
+
+  factor = Factor.one()
+  for at in in_basis..splits.size {
+    split = splits[at]
+    factor = factor.compose(split.effect(split.effective, basis)) else return split
+    out[splits.size - at - 1] = period_after(splits, at + 1, factor)
+  }
+
+  none
+}
+
+// Returns the period that follows the first `count` splits.
+fn period_after(splits: [Split], count: Size, factor: Factor) -> Period {
+  require count <= splits.size
+
+  opening = if count == 0 { all_time().opening } else { splits[count - 1] }
+  Period { opening, multiplier: Multiplier(factor) }
+}
+
+// Writes to `out` every split but the one at this time, with the oldest first.
+pub fn list_others(periods: [Period], time: Time, edit out: [Split]) {
+  require out.size == periods.size - 2
+
+  older = out.size - find(periods, time)
+  for at in 0..out.size {
+    out[at] = periods[if at < older { out.size - at } else { out.size - at - 1 }].opening
+  }
+}
+
 // Adjusts bars into `out`. Stops at the first that would overflow, and returns its index.
 pub fn adjust_bars(periods: [Period], bars: [Bar], edit out: [Bar]) -> Size? {
   require periods.size >= 1, out.size == bars.size

@@ -4,6 +4,8 @@
 
 pub module
 
+part changes
+
 // No data from a feed may bring down a market-data handler.
 must not panic
 
@@ -31,12 +33,15 @@ pub type PricePath<capacity> {
   claim periods.is_ordered(@slots[..@split_count + 1])
   claim periods.is_exact(@slots[..@split_count + 1], @basis)
 
-// Says which split was refused, and why.
-pub data Refused { split: Split, reason: Reason }
+// Says which kind of change was refused, over which split, and why.
+pub data Refused { split: Split, reason: Reason, change: Change = :add }
+
+pub type Change = add | withdraw
 
 pub type Reason =
   | invalid          // It has zero shares on one side, or its time is the least Int.
-  | duplicate        // The path has the same ratio at that time already.
+  | not_held         // The path has no split at that time to take out.
+  | duplicate        // The path has the same ratio at that time already. Only `add` gives this.
   | conflict(Split)  // The path has this other split at that time.
   | full
   | factor_overflow
@@ -46,6 +51,7 @@ pub Refused is Shown {
   fn text(self) -> Text {
     why = match @reason {
       :invalid => "it needs shares on both sides, and a time after the earliest"
+      :not_held => "the path has no split at that time"
       :duplicate => "it has already been added"
       :conflict(other) => "it conflicts with {other}"
       :full => "the path's capacity is used up"
@@ -53,7 +59,10 @@ pub Refused is Shown {
       :history_overflow(overflow) => "{overflow}"
     }
 
-    "refused the split of {@split}: {why}"
+    match @change {
+      :add => "refused the split of {@split}: {why}"
+      :withdraw => "refused the withdrawal of {@split}: {why}"
+    }
   }
 }
 
@@ -111,7 +120,7 @@ pub fn PricePath.add<capacity>(edit self, split: Split, history: [Bar]) fails Re
   claim never frees
   claim terminates
   claim if fails { identical(self, before) }
-  claim if fails Refused(refused) { refused.split == split }
+  claim if fails Refused(refused) { refused.split == split and refused.change is :add }
   claim if succeeds {
     @basis == before.basis and @split_count == before.split_count + 1
   }
@@ -137,6 +146,7 @@ pub fn PricePath.add<capacity>(edit self, split: Split, history: [Bar]) fails Re
   claim if fails Refused(refused) {
     match refused.reason {
       :invalid => not split.is_valid()
+      :not_held => false
       :duplicate => any kept in before.splits() {
         kept.effective == split.effective and kept.has_ratio_of(split)
       }

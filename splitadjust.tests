@@ -29,7 +29,7 @@ fn try_add<capacity>(
 ) -> Reason? {
   before = copy path
   path.add(action, history) catch refused {
-    expect refused.split == action and path == before
+    expect refused.split == action and refused.change == :add and path == before
     return refused.reason
   }
 
@@ -131,10 +131,11 @@ test "splits are listed as they were given, with the oldest first" {
   expect path.splits() == [split(10, 100, -10), split(6, 4, 20), split(5, 5, 30)]
 }
 
-// The match has no `else`, so a new reason won't compile until its message is tested.
+// The matches have no `else`, so a new reason or change won't compile until its message is tested.
 test "a refusal's message says which split it was, and why" {
   reason = each(
     Reason.invalid,
+    Reason.not_held,
     Reason.duplicate,
     Reason.conflict(split(3, 2, 20)),
     Reason.full,
@@ -144,6 +145,7 @@ test "a refusal's message says which split it was, and why" {
 
   why = match reason {
     :invalid => "it needs shares on both sides, and a time after the earliest"
+    :not_held => "the path has no split at that time"
     :duplicate => "it has already been added"
     :conflict(_) => "it conflicts with 3 for 2 at time 20"
     :full => "the path's capacity is used up"
@@ -153,6 +155,14 @@ test "a refusal's message says which split it was, and why" {
 
   refused = Refused { split: split(1, 10, 20), reason }
   expect "{refused}" == "refused the split of 1 for 10 at time 20: {why}"
+
+  change = each(Change.all)
+  what = match change {
+    :add => "the split of"
+    :withdraw => "the withdrawal of"
+  }
+
+  expect "{Refused { ..refused, change }}" == "refused {what} 1 for 10 at time 20: {why}"
 }
 
 test "an overflow's message says which price it was" {
@@ -498,4 +508,80 @@ test "thirty years of daily bars with a hundred splits agree with the model, in 
   for i, bar in bars {
     expect some(out[i]) == expected_bar(accepted, path.basis, bar)
   }
+}
+
+fn path_of<capacity>(held: [Split], basis: Basis = :latest) -> PricePath<capacity> {
+  var path = PricePath<capacity>(basis)
+  for action in held { path.add(action, []) }
+  path
+}
+
+// Makes a change that should be refused, and returns the refusal after checking that nothing
+// changed.
+fn refusal_of<capacity>(
+  path: PricePath<capacity>,
+  request: Request,
+  history: [Bar] = [],
+) -> Refused? {
+  var changed = copy path
+  request.apply(edit changed, history) catch refused {
+    expect changed == path
+    return refused
+  }
+
+  none
+}
+
+type Request = withdraw(Split)
+
+fn Request.apply<capacity>(self, edit path: PricePath<capacity>, history: [Bar]) {
+  match self {
+    :withdraw(action) => path.withdraw(action, history)
+  }
+}
+
+fn refused(change: Change, action: Split, reason: Reason) -> Refused {
+  Refused { change, split: action, reason }
+}
+
+test "a withdrawal matches by time and ratio, and frees a place" {
+  var path = path_of<2>([split(2, 1, 10), split(3, 1, 20)])
+  expect path.adjust_price(5, 600) == 100
+  path.withdraw(split(6, 2, 20), [])
+  expect path.adjust_price(5, 600) == 300
+  expect path == path_of<2>([split(2, 1, 10)])
+
+  for (action, reason) in [
+    (split(6, 2, 20), Reason.not_held),
+    (split(3, 1, 10), Reason.conflict(split(2, 1, 10))),
+    (split(0, 0, 10), Reason.invalid),
+    (split(1, 1, Int.min_value()), Reason.invalid),
+  ] {
+    expect refusal_of(path, :withdraw(action)) == refused(:withdraw, action, reason)
+  }
+
+  expect try_add(edit path, split(5, 1, 40)) is none
+}
+
+test "a withdrawal is refused if the other splits overflow a factor without it" {
+  path = path_of<16>([split(1 << 40, 1, 10), split(1, 1 << 40, 20), split(1 << 40, 1, 30)])
+
+  // The refusal has the split as the caller wrote it.
+  action = each(split(1, 1 << 40, 20), split(2, 1 << 41, 20))
+  expect refusal_of(path, :withdraw(action)) == refused(:withdraw, action, :factor_overflow)
+}
+
+test "a withdrawal is refused if the history overflows without it" {
+  path = path_of<16>([split(4, 1, 10), split(1, 4, 20)])
+  expect refusal_of(path, :withdraw(split(4, 1, 10)), [flat_bar(0, 1 << 62)])
+    == refused(:withdraw, split(4, 1, 10), :history_overflow(BarOverflow { index: 0 }))
+  expect refusal_of(path, :withdraw(split(4, 1, 10))) is none
+}
+
+test "a bar that overflows already blocks only a withdrawal that leaves it overflowing" {
+  history = [flat_bar(10, Int.max_value())]
+  path = path_of<2>([split(2, 1, 5), split(1, 10, 20)])
+  expect refusal_of(path, :withdraw(split(2, 1, 5)), history)
+    == refused(:withdraw, split(2, 1, 5), :history_overflow(BarOverflow { index: 0 }))
+  expect refusal_of(path, :withdraw(split(1, 10, 20)), history) is none
 }

@@ -35,7 +35,7 @@ failed=0
 expect_example '' 0 '10033 10000 10002' ''
 
 # Callers copy the example, so it has to give prices just when the path has its split. That's so
-# after a repeat, and after no other refusal. There's a case here for each Reason.
+# after a repeat, and after no other refusal. There's a case here for each Reason that `add` gives.
 expect_example "$(earlier 'path.add(Split { effective: 5, new_shares: 6, old_shares: 2 }, raw)')" \
   0 '10033 10000 10002' 'it has already been added'
 expect_example "$(ratio 0 1)" 1 '' 'it needs shares on both sides, and a time after the earliest'

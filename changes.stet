@@ -1,0 +1,45 @@
+// Changes to the splits that a path already holds.
+//
+// Each lists the splits that the path would end up with, and works out every factor again from
+// those. So no overflow can come from a step on the way, and nothing is left of the old splits.
+part of splitadjust
+
+// Removes the split that has this time and ratio. A refusal changes nothing.
+//
+// `history` is the raw bars that have to stay adjustable, as it is for `add`.
+pub fn PricePath.withdraw<capacity>(edit self, split: Split, history: [Bar]) fails Refused {
+  claim never allocates
+  claim never frees
+
+  if @mismatch(split) is some(reason) { fail Refused { change: :withdraw, split, reason } }
+
+  var buffer = [split; capacity]
+  edit kept = buffer[..@split_count - 1]
+  periods.list_others(@periods(), split.effective, edit kept)
+  @replace_splits(kept, history) catch reason { fail Refused { change: :withdraw, split, reason } }
+}
+
+// Returns why a split isn't one that the path holds, or none if it is.
+fn PricePath.mismatch<capacity>(self, split: Split) -> Reason? {
+  if not split.is_valid() { return :invalid }
+  held = @period_at(split.effective).opening
+  if held.effective != split.effective { return :not_held }
+  if held.has_ratio_of(split) { none } else { :conflict(held) }
+}
+
+// Leaves the path with just these splits, which have the oldest first, unless something overflows.
+fn PricePath.replace_splits<capacity>(edit self, wanted: [Split], history: [Bar]) fails Reason {
+  require wanted.size <= capacity
+
+  var slots = [periods.all_time(); capacity + 1]
+  if periods.compose_all(wanted, @basis.time(), edit slots[..wanted.size + 1]) is not none {
+    fail :factor_overflow
+  }
+
+  if periods.find_overflow(slots[..wanted.size + 1], history) is some(index) {
+    fail :history_overflow(BarOverflow { index })
+  }
+
+  @slots = slots
+  @split_count = wanted.size
+}
