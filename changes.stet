@@ -4,10 +4,12 @@
 // those. So no overflow can come from a step on the way, and nothing is left of the old splits.
 part of splitadjust
 
-// Removes the split that has this time and ratio. A refusal changes nothing.
+// Removes the split that has this time and ratio. Returns the first and last times whose factor has
+// changed, or none if none has. A refusal changes nothing.
 //
 // `history` is the raw bars that have to stay adjustable, as it is for `add`.
-pub fn PricePath.withdraw<capacity>(edit self, split: Split, history: [Bar]) fails Refused {
+pub fn PricePath.withdraw<capacity>(edit self, split: Split, history: [Bar]) -> Span?
+    fails Refused {
   claim never allocates
   claim never frees
 
@@ -28,7 +30,8 @@ fn PricePath.mismatch<capacity>(self, split: Split) -> Reason? {
 }
 
 // Leaves the path with just these splits, which have the oldest first, unless something overflows.
-fn PricePath.replace_splits<capacity>(edit self, wanted: [Split], history: [Bar]) fails Reason {
+fn PricePath.replace_splits<capacity>(edit self, wanted: [Split], history: [Bar]) -> Span?
+    fails Reason {
   require wanted.size <= capacity
 
   var slots = [periods.all_time(); capacity + 1]
@@ -40,6 +43,8 @@ fn PricePath.replace_splits<capacity>(edit self, wanted: [Split], history: [Bar]
     fail :history_overflow(BarOverflow { index })
   }
 
+  changed = span.of_change(@periods(), slots[..wanted.size + 1])
   @slots = slots
   @split_count = wanted.size
+  changed
 }

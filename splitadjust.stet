@@ -13,12 +13,14 @@ import ./factor as factors
 import ./holding
 import ./periods { Period }
 import ./prices
+import ./span
 import ./split as splits
 
 pub type Bar = prices.Bar
 pub type Basis = splits.Basis
 pub type Factor = factors.Factor
 pub type Quote = prices.Quote
+pub type Span = span.Span
 pub type Split = splits.Split
 pub type Term = factors.Term
 pub type Ticks = factors.Ticks

@@ -510,6 +510,9 @@ test "thirty years of daily bars with a hundred splits agree with the model, in 
   }
 }
 
+const least = Int.min_value()
+const greatest = Int.max_value()
+
 fn path_of<capacity>(held: [Split], basis: Basis = :latest) -> PricePath<capacity> {
   var path = PricePath<capacity>(basis)
   for action in held { path.add(action, []) }
@@ -524,7 +527,7 @@ fn refusal_of<capacity>(
   history: [Bar] = [],
 ) -> Refused? {
   var changed = copy path
-  request.apply(edit changed, history) catch refused {
+  _ = request.apply(edit changed, history) catch refused {
     expect changed == path
     return refused
   }
@@ -534,7 +537,7 @@ fn refusal_of<capacity>(
 
 type Request = withdraw(Split)
 
-fn Request.apply<capacity>(self, edit path: PricePath<capacity>, history: [Bar]) {
+fn Request.apply<capacity>(self, edit path: PricePath<capacity>, history: [Bar]) -> Span? {
   match self {
     :withdraw(action) => path.withdraw(action, history)
   }
@@ -547,7 +550,7 @@ fn refused(change: Change, action: Split, reason: Reason) -> Refused {
 test "a withdrawal matches by time and ratio, and frees a place" {
   var path = path_of<2>([split(2, 1, 10), split(3, 1, 20)])
   expect path.adjust_price(5, 600) == 100
-  path.withdraw(split(6, 2, 20), [])
+  expect path.withdraw(split(6, 2, 20), []) == Span { first: least, last: 19 }
   expect path.adjust_price(5, 600) == 300
   expect path == path_of<2>([split(2, 1, 10)])
 
@@ -555,7 +558,7 @@ test "a withdrawal matches by time and ratio, and frees a place" {
     (split(6, 2, 20), Reason.not_held),
     (split(3, 1, 10), Reason.conflict(split(2, 1, 10))),
     (split(0, 0, 10), Reason.invalid),
-    (split(1, 1, Int.min_value()), Reason.invalid),
+    (split(1, 1, least), Reason.invalid),
   ] {
     expect refusal_of(path, :withdraw(action)) == refused(:withdraw, action, reason)
   }
@@ -572,10 +575,10 @@ test "a withdrawal is refused if the other splits overflow a factor without it" 
 }
 
 test "a withdrawal is refused if the history overflows without it" {
-  path = path_of<16>([split(4, 1, 10), split(1, 4, 20)])
+  var path = path_of<16>([split(4, 1, 10), split(1, 4, 20)])
   expect refusal_of(path, :withdraw(split(4, 1, 10)), [flat_bar(0, 1 << 62)])
     == refused(:withdraw, split(4, 1, 10), :history_overflow(BarOverflow { index: 0 }))
-  expect refusal_of(path, :withdraw(split(4, 1, 10))) is none
+  expect path.withdraw(split(4, 1, 10), []) == Span { first: least, last: 9 }
 }
 
 test "a bar that overflows already blocks only a withdrawal that leaves it overflowing" {
@@ -584,4 +587,20 @@ test "a bar that overflows already blocks only a withdrawal that leaves it overf
   expect refusal_of(path, :withdraw(split(2, 1, 5)), history)
     == refused(:withdraw, split(2, 1, 5), :history_overflow(BarOverflow { index: 0 }))
   expect refusal_of(path, :withdraw(split(1, 10, 20)), history) is none
+}
+
+test "a withdrawal's span is the side of the split that's away from the basis" {
+  (basis, effective, first, last) = each(
+    (Basis.latest, least + 1, least, least),
+    (Basis.latest, greatest, least, greatest - 1),
+    (Basis.original, least + 1, least + 1, greatest),
+    (Basis.original, greatest, greatest, greatest),
+    (Basis.as_of(10), 10, least, 9),
+    (Basis.as_of(9), 10, 10, greatest),
+  )
+
+  var path = path_of<2>([split(2, 1, effective), split(5, 5, 0)], basis)
+  expect path.withdraw(split(2, 1, effective), []) == Span { first, last }
+  expect path.withdraw(split(1, 1, 0), []) is none
+  expect path == PricePath<2>(basis)
 }
