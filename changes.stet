@@ -21,6 +21,36 @@ pub fn PricePath.withdraw<capacity>(edit self, split: Split, history: [Bar]) -> 
   @replace_splits(kept, history) catch reason { fail Refused { change: :withdraw, split, reason } }
 }
 
+// Puts `replacement` in place of the split that has the time and ratio of `split`, in one step.
+// Returns the first and last times whose factor has changed, or none if none has. A refusal changes
+// nothing. It names `split` if the path doesn't hold that, and otherwise the replacement.
+pub fn PricePath.correct<capacity>(
+  edit self,
+  split: Split,
+  replacement: Split,
+  history: [Bar],
+) -> Span? fails Refused {
+  claim never allocates
+  claim never frees
+
+  if @mismatch(split) is some(reason) { fail Refused { change: :correct, split, reason } }
+  if not replacement.is_valid() {
+    fail Refused { change: :correct, split: replacement, reason: :invalid }
+  }
+
+  var buffer = [split; capacity]
+  edit others = buffer[..@split_count - 1]
+  periods.list_others(@periods(), split.effective, edit others)
+  if timeline.find(others, replacement.effective) is some(other) {
+    fail Refused { change: :correct, split: replacement, reason: :conflict(other) }
+  }
+
+  timeline.insert(edit buffer[..@split_count], replacement)
+  @replace_splits(buffer[..@split_count], history) catch reason {
+    fail Refused { change: :correct, split: replacement, reason }
+  }
+}
+
 // Returns why a split isn't one that the path holds, or none if it is.
 fn PricePath.mismatch<capacity>(self, split: Split) -> Reason? {
   if not split.is_valid() { return :invalid }

@@ -15,6 +15,7 @@ import ./periods { Period }
 import ./prices
 import ./span
 import ./split as splits
+import ./timeline
 
 pub type Bar = prices.Bar
 pub type Basis = splits.Basis
@@ -38,7 +39,7 @@ pub type PricePath<capacity> {
 // Says which kind of change was refused, over which split, and why.
 pub data Refused { split: Split, reason: Reason, change: Change = :add }
 
-pub type Change = add | withdraw
+pub type Change = add | withdraw | correct
 
 pub type Reason =
   | invalid          // It has zero shares on one side, or its time is the least Int.
@@ -64,6 +65,7 @@ pub Refused is Shown {
     match @change {
       :add => "refused the split of {@split}: {why}"
       :withdraw => "refused the withdrawal of {@split}: {why}"
+      :correct => "refused the correction because of {@split}: {why}"
     }
   }
 }
