@@ -123,6 +123,14 @@ pub fn list_others(periods: [Period], time: Time, edit out: [Split]) {
   }
 }
 
+// Returns the split nearest to a time, of those between it and the basis. There has to be one.
+pub fn nearest_split(periods: [Period], time: Time, basis: Time) -> Split {
+  require periods.size >= 1
+
+  at = find(periods, time)
+  periods[if time < basis { at - 1 } else { at }].opening
+}
+
 // Adjusts bars into `out`. Stops at the first that would overflow, and returns its index.
 pub fn adjust_bars(periods: [Period], bars: [Bar], edit out: [Bar]) -> Size? {
   require periods.size >= 1, out.size == bars.size

@@ -39,13 +39,13 @@ pub type PricePath<capacity> {
 // Says which kind of change was refused, over which split, and why.
 pub data Refused { split: Split, reason: Reason, change: Change = :add }
 
-pub type Change = add | withdraw | correct
+pub type Change = add | withdraw | correct | reload
 
 pub type Reason =
   | invalid          // It has zero shares on one side, or its time is the least Int.
   | not_held         // The path has no split at that time to take out.
   | duplicate        // The path has the same ratio at that time already. Only `add` gives this.
-  | conflict(Split)  // The path has this other split at that time.
+  | conflict(Split)  // The path has this other split at that time, or a reload's list does.
   | full
   | factor_overflow
   | history_overflow(BarOverflow)
@@ -66,6 +66,7 @@ pub Refused is Shown {
       :add => "refused the split of {@split}: {why}"
       :withdraw => "refused the withdrawal of {@split}: {why}"
       :correct => "refused the correction because of {@split}: {why}"
+      :reload => "refused the reload because of {@split}: {why}"
     }
   }
 }
