@@ -754,3 +754,163 @@ test "reloading a path's own splits restores it" (
   _ = again.reload(path.splits(), [])
   expect again == path
 }
+
+// The model of the three changes follows the ticket's words, on plain lists in any order.
+fn is_invalid(action: Split) -> Bool {
+  action.new_shares == 0 or action.old_shares == 0 or action.effective == least
+}
+
+fn is_same_ratio(a: Split, b: Split) -> Bool {
+  exact(a.new_shares, a.old_shares).lowest_terms()
+    == exact(b.new_shares, b.old_shares).lowest_terms()
+}
+
+fn expected_without(held: [Split], change: Change, action: Split) -> List<Split> fails Refused {
+  if is_invalid(action) { fail refused(change, action, :invalid) }
+  other = held.first_where(s => s.effective == action.effective)
+    else fail refused(change, action, :not_held)
+  if not is_same_ratio(other, action) { fail refused(change, action, :conflict(other)) }
+  held.filter(s => s != other)
+}
+
+// Returns the splits that a request would leave, before any overflow is judged.
+fn Request.expected_splits(self, held: [Split], room: Int) -> List<Split> fails Refused {
+  match self {
+    :withdraw(action) => expected_without(held, :withdraw, action)
+    :correct(action, replacement) => {
+      others = expected_without(held, :correct, action)
+      if is_invalid(replacement) { fail refused(:correct, replacement, :invalid) }
+      if others.first_where(s => s.effective == replacement.effective) is some(other) {
+        fail refused(:correct, replacement, :conflict(other))
+      }
+
+      others + [replacement]
+    }
+    :reload(entries) => {
+      var kept = List<Split>()
+      for entry in entries {
+        if is_invalid(entry) { fail refused(:reload, entry, :invalid) }
+        if kept.first_where(s => s.effective == entry.effective) is some(earlier) {
+          if is_same_ratio(earlier, entry) { continue }
+          fail refused(:reload, entry, :conflict(earlier))
+        }
+
+        if kept.size == room { fail refused(:reload, entry, :full) }
+        kept.push(entry)
+      }
+
+      kept
+    }
+  }
+}
+
+// Returns the split that a reload would name for an overflow, and the reason.
+fn expected_overflow(after: [Split], basis: Basis, history: [Bar]) -> (Split, Reason)? {
+  origin = match basis {
+    :original => least
+    :latest => greatest
+    :as_of(then) => then
+  }
+
+  by_time = after.sorted_by(s => s.effective)
+  earlier = by_time.filter(s => s.effective <= origin).reversed()
+  later = by_time.filter(s => s.effective > origin)
+  for (action, beyond) in earlier.map(s => (s, s.effective - 1))
+      + later.map(s => (s, s.effective)) {
+    if model.factor_at(after, basis, beyond).lowest_terms() is none {
+      return (action, :factor_overflow)
+    }
+  }
+
+  index = try history.find_where(bar => expected_bar(after, basis, bar) is none)
+  time = history[index].time
+  between = after.filter(s => min(time, origin) < s.effective <= max(time, origin))
+  nearest = between.min_by(s => (i128(s.effective) - time).abs()) else panic("a raw bar fits")
+  (nearest, :history_overflow(BarOverflow { index }))
+}
+
+fn Request.expected(self, held: [Split], basis: Basis, room: Int, history: [Bar]) -> List<Split>
+    fails Refused {
+  after = @expected_splits(held, room)
+  (named, reason) =
+    expected_overflow(after, basis, history) else return after.sorted_by(s => s.effective)
+  fail match self {
+    :withdraw(action) => refused(:withdraw, action, reason)
+    :correct(_, replacement) => refused(:correct, replacement, reason)
+    :reload(_) => refused(:reload, named, reason)
+  }
+}
+
+fn expected_span(before: [Split], after: [Split], basis: Basis) -> Span? {
+  changed = edges(before + after).filter(time => {
+    model.factor_at(before, basis, time).lowest_terms()
+      != model.factor_at(after, basis, time).lowest_terms()
+  })
+
+  Span { first: try changed.min(), last: try changed.max() }
+}
+
+// Powers of two cancel each other, and a few of them overflow. Small ratios often match.
+type Shift = Int where 0 <= it <= 4
+type Entry = power(Shift, Shift, Day) | action(Action)
+type Entries = List<Entry> where it.size <= 7
+
+fn Entry.split(self) -> Split {
+  match self {
+    :power(up, down, day) => split(u64(1) << (up * 13), u64(1) << (down * 13), day)
+    :action(action) => action.split()
+  }
+}
+
+// A drawn split is seldom one that the path holds, so a step can pick one by its position.
+type Target = held(u8) | other(Entry)
+type Step = add(Entry) | withdraw(Target) | correct(Target, Entry) | move(u8, Day) | reload(Entries)
+type Steps = List<Step> where it.size <= 12
+
+fn Target.split(self, held: [Split]) -> Split {
+  match self {
+    :held(at) => if held.is_empty() { split(2, 1, 0) } else { held[Int(at) % held.size] }
+    :other(entry) => entry.split()
+  }
+}
+
+test "any run of changes agrees with the model" (
+  any_basis: Basis,
+  then: Day,
+  steps: Steps,
+  samples: [SampleBar; 2],
+) {
+  basis = each(any_basis, Basis.as_of(then))
+  history = samples[..each(0, 2)].map(sample => sample.bar())
+  var path = PricePath<4>(basis)
+  for step in steps {
+    held = path.splits()
+    request: Request = match step {
+      :add(entry) => {
+        expected = expected_refusal(held, basis, 4, history, entry.split())
+        expect try_add(edit path, entry.split(), history) == expected
+        continue
+      }
+      :withdraw(target) => :withdraw(target.split(held))
+      :correct(target, entry) => :correct(target.split(held), entry.split())
+      :move(at, day) => {
+        action = Target.held(at).split(held)
+        :correct(action, Split { ..action, effective: day })
+      }
+      :reload(entries) => :reload(entries.map(entry => entry.split()))
+    }
+
+    after = request.expected(held, basis, 4, history) catch expected {
+      expect refusal_of(path, request, history) == expected
+      continue
+    }
+
+    expect request.apply(edit path, history) == expected_span(held, after, basis)
+    expect path.splits() == after and path.basis == basis
+    for time in edges(held + after) {
+      factor = path.factor_at(time)
+      expect model.factor_at(after, basis, time).lowest_terms()
+        == (u64(factor.numerator), u64(factor.denominator))
+    }
+  }
+}
