@@ -10,8 +10,24 @@ part of splitadjust
 // `history` is the raw bars that have to stay adjustable, as it is for `add`.
 pub fn PricePath.withdraw<capacity>(edit self, split: Split, history: [Bar]) -> Span?
     fails Refused {
+  spec before = old self
+  spec is_held = timeline.has_match(before.splits(), split)
+  spec wanted = timeline.without_time(before.splits(), split.effective)
+
   claim never allocates
   claim never frees
+  claim terminates
+  claim if fails { identical(self, before) }
+  claim if succeeds { is_held and @is_result_of(before, wanted, history, result) }
+  claim if fails Refused(refused) {
+    refused.change is :withdraw
+      and refused.split == split
+      and if is_held {
+        refused.reason.is_overflow_of(wanted, @basis, history)
+      } else {
+        refused.reason.is_mismatch_of(split, before.splits())
+      }
+  }
 
   if @mismatch(split) is some(reason) { fail Refused { change: :withdraw, split, reason } }
 
@@ -32,8 +48,33 @@ pub fn PricePath.correct<capacity>(
   replacement: Split,
   history: [Bar],
 ) -> Span? fails Refused {
+  spec before = old self
+  spec is_held = timeline.has_match(before.splits(), split)
+  spec rest = timeline.without_time(before.splits(), split.effective)
+  spec wanted = timeline.with_split(rest, replacement)
+
   claim never allocates
   claim never frees
+  claim terminates
+  claim if fails { identical(self, before) }
+  claim if succeeds { is_held and @is_result_of(before, wanted, history, result) }
+  claim if fails Refused(refused) {
+    refused.change is :correct and refused.split == if is_held { replacement } else { split }
+  }
+
+  claim if fails Refused(refused) {
+    if not is_held {
+      refused.reason.is_mismatch_of(split, before.splits())
+    } else if not replacement.is_valid() {
+      refused.reason is :invalid
+    } else if timeline.has_time(rest, replacement.effective) {
+      refused.reason is :conflict(other)
+        and rest.has(other)
+        and other.effective == replacement.effective
+    } else {
+      refused.reason.is_overflow_of(wanted, @basis, history)
+    }
+  }
 
   if @mismatch(split) is some(reason) { fail Refused { change: :correct, split, reason } }
   if not replacement.is_valid() {
@@ -58,8 +99,22 @@ pub fn PricePath.correct<capacity>(
 // nothing.
 pub fn PricePath.reload<capacity>(edit self, entries: [Split], history: [Bar]) -> Span?
     fails Refused {
+  spec before = old self
+  spec wanted = timeline.of_entries(entries)
+
   claim never allocates
   claim never frees
+  claim terminates
+  claim if fails { identical(self, before) }
+  claim if succeeds {
+    is_loadable(entries, capacity) and @is_result_of(before, wanted, history, result)
+  }
+
+  claim if fails Refused(refused) {
+    refused.change is :reload
+      and (refused.is_first_bad_entry(entries, capacity)
+        or is_loadable(entries, capacity) and refused.is_overflow_of(wanted, @basis, history))
+  }
 
   var buffer = [periods.all_time().opening; capacity]
   count = collect(entries, edit buffer)
@@ -69,8 +124,24 @@ pub fn PricePath.reload<capacity>(edit self, entries: [Split], history: [Bar]) -
 // Writes a reload's splits to the start of `buffer`, with the oldest first, and returns how many
 // there are.
 fn collect(entries: [Split], edit buffer: [Split]) -> Size fails Refused {
+  claim if succeeds {
+    result <= buffer.size and buffer[..result] == timeline.of_entries(entries)
+  }
+
+  claim if succeeds {
+    is_loadable(entries, buffer.size) and timeline.is_timeline(buffer[..result])
+  }
+
+  claim if fails Refused(refused) {
+    refused.change is :reload and refused.is_first_bad_entry(entries, buffer.size)
+  }
+
   var count: Size = 0
-  for split in entries {
+  for at, split in entries {
+    invariant count <= buffer.size and buffer[..count] == timeline.of_entries(entries[..at])
+    invariant timeline.is_timeline(buffer[..count])
+    invariant is_loadable(entries[..at], buffer.size)
+
     if not split.is_valid() { fail Refused { change: :reload, split, reason: :invalid } }
     if timeline.find(buffer[..count], split.effective) is some(earlier) {
       if earlier.has_ratio_of(split) { continue }
@@ -87,7 +158,13 @@ fn collect(entries: [Split], edit buffer: [Split]) -> Size fails Refused {
 
 // Returns why a split isn't one that the path holds, or none if it is.
 fn PricePath.mismatch<capacity>(self, split: Split) -> Reason? {
+  claim (result is none) == timeline.has_match(@splits(), split)
+  claim if result is some(reason) { reason.is_mismatch_of(split, @splits()) }
+
   if not split.is_valid() { return :invalid }
+
+  // This shows the checker that a caller has a split to take out, even at capacity 0.
+  if @split_count == 0 { return :not_held }
   held = @period_at(split.effective).opening
   if held.effective != split.effective { return :not_held }
   if held.has_ratio_of(split) { none } else { :conflict(held) }
@@ -98,13 +175,20 @@ fn PricePath.mismatch<capacity>(self, split: Split) -> Reason? {
 fn PricePath.replace_splits<capacity>(edit self, wanted: [Split], history: [Bar]) -> Span?
     fails Refused {
   require wanted.size <= capacity
+  proved require timeline.is_timeline(wanted)
+  claim if fails { identical(self, old self) }
+  claim if succeeds { @is_result_of(old self, wanted, history, result) }
+  claim if fails Refused(refused) {
+    refused.change is :reload and refused.is_overflow_of(wanted, @basis, history)
+  }
 
   var slots = [periods.all_time(); capacity + 1]
-  if periods.compose_all(wanted, @basis.time(), edit slots[..wanted.size + 1]) is some(split) {
+  if periods.compose_all(wanted, @basis, edit slots[..wanted.size + 1]) is some(split) {
     fail Refused { change: :reload, split, reason: :factor_overflow }
   }
 
   if periods.find_overflow(slots[..wanted.size + 1], history) is some(index) {
+    proof periods.overflow_is_first(slots[..wanted.size + 1], @basis, history, index)
     split = periods.nearest_split(slots[..wanted.size + 1], history[index].time, @basis.time())
     fail Refused { change: :reload, split, reason: :history_overflow(BarOverflow { index }) }
   }
@@ -113,4 +197,80 @@ fn PricePath.replace_splits<capacity>(edit self, wanted: [Split], history: [Bar]
   @slots = slots
   @split_count = wanted.size
   changed
+}
+
+// Whether a path now has just the wanted splits on its old basis, with all of the history in range,
+// and `changed` is the span of that change.
+spec fn PricePath.is_result_of<capacity>(
+  self,
+  before: PricePath<capacity>,
+  wanted: [Split],
+  history: [Bar],
+  changed: Span?,
+) -> Bool {
+  @basis == before.basis
+    and @splits() == wanted
+    and span.is_span_of(changed, before.periods(), @periods())
+    and every bar in history { not bar.overflows(@factor_at(bar.time)) }
+}
+
+// Whether this is why a split matches none of those that are held.
+spec fn Reason.is_mismatch_of(self, split: Split, held: [Split]) -> Bool {
+  match self {
+    :invalid => not split.is_valid()
+    :not_held => split.is_valid() and not timeline.has_time(held, split.effective)
+    :conflict(other) => split.is_valid()
+      and held.has(other)
+      and other.effective == split.effective
+      and not other.has_ratio_of(split)
+    else => false
+  }
+}
+
+// Whether this is the first thing that overflows under these splits, with factors ahead of bars.
+spec fn Reason.is_overflow_of(self, wanted: [Split], basis: Basis, history: [Bar]) -> Bool {
+  factors_fit = every time: Time { holding.has_factor(wanted, basis, time) }
+  match self {
+    :factor_overflow => not factors_fit
+    :history_overflow(overflow) => factors_fit
+      and overflow.index < history.size
+      and holding.overflows_bar(wanted, basis, history[overflow.index])
+      and every i in 0..overflow.index { not holding.overflows_bar(wanted, basis, history[i]) }
+    else => false
+  }
+}
+
+// The same, and that the refusal names the split that a reload should.
+spec fn Refused.is_overflow_of(self, wanted: [Split], basis: Basis, history: [Bar]) -> Bool {
+  @reason.is_overflow_of(wanted, basis, history)
+    and if @reason is :history_overflow(overflow) {
+      timeline.is_nearest(@split, wanted, history[overflow.index].time, basis.time())
+    } else {
+      holding.is_first_overflow(@split, wanted, basis)
+    }
+}
+
+// Whether every entry is valid and has the ratio of the first at its time, and there's room for
+// them.
+spec fn is_loadable(entries: [Split], room: Int) -> Bool {
+  kept = timeline.of_entries(entries)
+  kept.size <= room and every entry in entries { timeline.has_match(kept, entry) }
+}
+
+// Whether the refusal names the first entry that can't be loaded, and says why it can't.
+spec fn Refused.is_first_bad_entry(self, entries: [Split], room: Int) -> Bool {
+  any at in 0..entries.size {
+    entries[at] == @split
+      and is_loadable(entries[..at], room)
+      and @is_bad_after(timeline.of_entries(entries[..at]), room)
+  }
+}
+
+spec fn Refused.is_bad_after(self, kept: [Split], room: Int) -> Bool {
+  match @reason {
+    :invalid | :conflict(_) => @reason.is_mismatch_of(@split, kept)
+    :full =>
+      @split.is_valid() and not timeline.has_time(kept, @split.effective) and kept.size == room
+    else => false
+  }
 }

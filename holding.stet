@@ -1,12 +1,53 @@
 // What a list of splits should do to prices, worked out from a holding of shares that goes through
 // them all. This file is only for proofs, and knows nothing of how a path stores its factors.
 import ./factor { Factor }
+import ./prices { Bar }
 import ./split { Basis, Split, Time }
+import ./timeline { is_timeline }
 
 // Whether a factor is the exact product of these splits for a price at `time`: at the adjusted
 // price, the holding on the basis is worth what the holding at that time was at the raw price.
 pub spec fn is_factor_of(factor: Factor, splits: [Split], basis: Basis, time: Time) -> Bool {
   factor.numerator * shares_on(splits, basis) == factor.denominator * shares_at(splits, time)
+}
+
+// Whether that product can be written in 64-bit terms.
+pub spec fn has_factor(splits: [Split], basis: Basis, time: Time) -> Bool {
+  any factor: Factor { is_factor_of(factor, splits, basis, time) }
+}
+
+// Whether a price of this bar would overflow under these splits.
+pub spec fn overflows_bar(splits: [Split], basis: Basis, bar: Bar) -> Bool {
+  any factor: Factor {
+    is_factor_of(factor, splits, basis, bar.time) and bar.overflows(factor)
+  }
+}
+
+// Whether a factor is right for all the time that follows just the first `count` splits.
+pub spec fn is_factor_after(factor: Factor, splits: [Split], basis: Basis, count: Int) -> Bool {
+  every time: Time {
+    if is_after(splits, count, time) { is_factor_of(factor, splits, basis, time) }
+  }
+}
+
+// Whether just the first `count` splits are in effect at this time.
+pub spec fn is_after(splits: [Split], count: Int, time: Time) -> Bool {
+  0 <= count <= splits.size
+    and (count == 0 or splits[count - 1].effective <= time)
+    and (count == splits.size or time < splits[count].effective)
+}
+
+// Whether the factor beyond this split doesn't fit, and it's the first such split going outward
+// from the basis. One that's before the basis comes ahead of any that's after it.
+pub spec fn is_first_overflow(named: Split, splits: [Split], basis: Basis) -> Bool {
+  splits.has(named)
+    and not has_factor(splits, basis, named.time_beyond(basis))
+    and every other in splits {
+      if named.effective < other.effective <= basis.time()
+          or basis.time() < named.effective and other.effective < named.effective {
+        has_factor(splits, basis, other.time_beyond(basis))
+      }
+    }
 }
 
 // The holding starts as the product of every `old_shares`, so it's always a whole number.
@@ -134,16 +175,122 @@ pub proof fn factor_steps_by_ratio(
   claim earlier.numerator * later.denominator * split.new_shares
     == later.numerator * earlier.denominator * split.old_shares
 
-  // No other split takes effect at that time, so the two holdings differ only by this one.
   index = splits.find(split) else return
+  shares_step_by_ratio(splits, index)
+  shares_are_positive(splits, basis)
+}
+
+proof fn shares_step_by_ratio(splits: [Split], index: Int) {
+  spec split = splits[index]
+
+  require is_timeline(splits), 0 <= index < splits.size
+
+  claim shares_at(splits, split.effective - 1) * split.new_shares
+    == shares_at(splits, split.effective) * split.old_shares
+
+  // No other split takes effect at that time, so the two holdings differ only by this one.
   before = splits.map(each => each.shares_at(split.effective - 1))
   after = splits.map(each => each.shares_at(split.effective))
   product_without(before, index)
   product_without(after, index)
   prove before.without(index) == after.without(index)
   prove product(before) * split.new_shares == product(after) * split.old_shares
+}
 
-  shares_are_positive(splits, basis)
+// The splits, the basis and the time leave no choice of factor.
+pub proof fn factor_is_unique(found: Factor, splits: [Split], basis: Basis, time: Time) {
+  require is_timeline(splits), is_factor_of(found, splits, basis, time)
+  claim every other: Factor {
+    if is_factor_of(other, splits, basis, time) { other == found }
+  } by {
+    shares_are_positive(splits, basis)
+    factor.same_value_is_equal(other, found, shares_at(splits, time), shares_on(splits, basis))
+  }
+}
+
+// A factor that's right at one time is right until the next split, and back to the last.
+proof fn factor_lasts(found: Factor, splits: [Split], basis: Basis, count: Int, known: Time) {
+  require is_timeline(splits), is_after(splits, count, known)
+  require is_factor_of(found, splits, basis, known)
+  claim is_factor_after(found, splits, basis, count)
+
+  prove every time: Time {
+    if is_after(splits, count, time) { shares_at(splits, time) == shares_at(splits, known) }
+  } by {
+    prove splits.map(split => split.shares_at(time)) == splits.map(split => split.shares_at(known))
+  }
+}
+
+pub proof fn basis_has_factor_one(splits: [Split], basis: Basis, count: Int) {
+  require is_timeline(splits), is_after(splits, count, basis.time())
+  claim is_factor_after(Factor.one(), splits, basis, count)
+
+  prove splits.map(split => split.shares_at(basis.time()))
+    == splits.map(split => split.shares_on(basis))
+
+  factor_lasts(Factor.one(), splits, basis, count, basis.time())
+}
+
+// Beyond a split, the factor is the one on its basis side times the split's effect, and no other.
+pub proof fn factor_steps_outward(splits: [Split], basis: Basis, at: Int, near: Factor) {
+  spec split = splits[at]
+  spec is_in_basis = split.effective <= basis.time()
+  spec beyond = split.time_beyond(basis)
+  spec effect = split.effect(beyond, basis.time())
+
+  require is_timeline(splits), 0 <= at < splits.size
+  require is_factor_after(near, splits, basis, if is_in_basis { at + 1 } else { at })
+
+  claim every far: Factor {
+    far.is_product(near, effect) == is_factor_of(far, splits, basis, beyond)
+  } by {
+    within = if is_in_basis { split.effective } else { split.effective - 1 }
+    prove is_factor_of(near, splits, basis, within)
+    shares_step_by_ratio(splits, at)
+    shares_are_positive(splits, basis)
+    ratio_steps(
+      far,
+      near,
+      effect,
+      shares_at(splits, beyond),
+      shares_at(splits, within),
+      shares_on(splits, basis),
+      split.shares_at(beyond),
+      split.shares_at(within),
+    )
+  }
+
+  claim every far: Factor {
+    if is_factor_of(far, splits, basis, beyond) {
+      is_factor_after(far, splits, basis, if is_in_basis { at } else { at + 1 })
+    }
+  } by {
+    factor_lasts(far, splits, basis, if is_in_basis { at } else { at + 1 }, beyond)
+  }
+}
+
+proof fn ratio_steps(
+  far: Factor,
+  near: Factor,
+  step: Factor,
+  far_top: Int,
+  near_top: Int,
+  bottom: Int,
+  step_top: Int,
+  step_bottom: Int,
+) {
+  require bottom >= 1, step_bottom >= 1, far_top * step_bottom == near_top * step_top
+  require near.numerator * bottom == near.denominator * near_top
+  require step.numerator * step_bottom == step.denominator * step_top
+  claim far.is_product(near, step) == (far.numerator * bottom == far.denominator * far_top)
+
+  prove (far_top * step.denominator - near_top * step.numerator) * step_bottom == 0
+  prove far_top * step.denominator == near_top * step.numerator
+  prove (
+    far.numerator * near.denominator * step.denominator
+      - far.denominator * near.numerator * step.numerator
+  ) * bottom
+    == (far.numerator * bottom - far.denominator * far_top) * (near.denominator * step.denominator)
 }
 
 proof fn in_turn_keeps_worth(splits: [Split], basis: Basis, time: Time, price: Int) {

@@ -3,10 +3,11 @@
 // A list of periods has the newest first, so that a live quote finds its own at once. It ends with
 // the period before every split.
 import ./factor { Factor, has_product }
-import ./holding { is_inserted }
+import ./holding { is_factor_after, is_inserted }
 import ./multiplier { Multiplier }
 import ./prices { Bar }
 import ./split { Basis, Split, Time }
+import ./timeline { is_timeline }
 
 // A period lasts from the split that opens it until the next one.
 pub data Period { opening: Split, multiplier: Multiplier }
@@ -83,25 +84,53 @@ pub fn compose_split(periods: [Period], split: Split, basis: Time, edit out: [Pe
 //
 // This works outward from the basis, so each product on the way is some period's own factor, and
 // nothing overflows that the answer doesn't need.
-pub fn compose_all(splits: [Split], basis: Time, edit out: [Period]) -> Split? {
+pub fn compose_all(splits: [Split], basis: Basis, edit out: [Period]) -> Split? {
   require out.size == splits.size + 1
+  proved require is_timeline(splits)
+  claim if result is some(named) {
+    holding.is_first_overflow(named, splits, basis)
+  } else {
+    is_ordered(out) and splits_of(out) == splits and is_exact(out, basis)
+  }
 
-  in_basis = splits.partition_point(split => split.effective <= basis)
+  in_basis = splits.partition_point(split => split.effective <= basis.time())
   var factor = Factor.one()
+  proof holding.basis_has_factor_one(splits, basis, in_basis)
   out[splits.size - in_basis] = period_after(splits, in_basis, factor)
   for at in reverse 0..in_basis {
+    invariant is_factor_after(factor, splits, basis, at)
+    invariant every done in splits.size - in_basis..splits.size - at + 1 {
+      is_period_after(out[done], splits, basis, splits.size - done)
+    }
+
+    invariant every done in at..in_basis {
+      holding.has_factor(splits, basis, splits[done].time_beyond(basis))
+    }
+
     split = splits[at]
-    factor = factor.compose(split.effect(split.effective - 1, basis)) else return split
+    proof holding.factor_steps_outward(splits, basis, at, factor)
+    factor = factor.compose(split.effect(split.effective - 1, basis.time())) else return split
     out[splits.size - at] = period_after(splits, at, factor)
   }
 
   factor = Factor.one()
   for at in in_basis..splits.size {
+    invariant is_factor_after(factor, splits, basis, at)
+    invariant every done in splits.size - at..out.size {
+      is_period_after(out[done], splits, basis, splits.size - done)
+    }
+
+    invariant every done in 0..at {
+      holding.has_factor(splits, basis, splits[done].time_beyond(basis))
+    }
+
     split = splits[at]
-    factor = factor.compose(split.effect(split.effective, basis)) else return split
+    proof holding.factor_steps_outward(splits, basis, at, factor)
+    factor = factor.compose(split.effect(split.effective, basis.time())) else return split
     out[splits.size - at - 1] = period_after(splits, at + 1, factor)
   }
 
+  proof periods_after_are_exact(out, splits, basis)
   none
 }
 
@@ -116,9 +145,16 @@ fn period_after(splits: [Split], count: Size, factor: Factor) -> Period {
 // Writes to `out` every split but the one at this time, with the oldest first.
 pub fn list_others(periods: [Period], time: Time, edit out: [Split]) {
   require out.size == periods.size - 2
+  proved require is_ordered(periods), timeline.has_time(splits_of(periods), time)
+  claim out == timeline.without_time(splits_of(periods), time)
 
   older = out.size - find(periods, time)
+  prove splits_of(periods)[older].effective == time
   for at in 0..out.size {
+    invariant every done in 0..at {
+      out[done] == splits_of(periods)[if done < older { done } else { done + 1 }]
+    }
+
     out[at] = periods[if at < older { out.size - at } else { out.size - at - 1 }].opening
   }
 }
@@ -126,8 +162,12 @@ pub fn list_others(periods: [Period], time: Time, edit out: [Split]) {
 // Returns the split nearest to a time, of those between it and the basis. There has to be one.
 pub fn nearest_split(periods: [Period], time: Time, basis: Time) -> Split {
   require periods.size >= 1
+  proved require is_ordered(periods), find(periods, time) != find(periods, basis)
+  claim timeline.is_nearest(result, splits_of(periods), time, basis)
 
   at = find(periods, time)
+  prove splits_of(periods)[periods.size - 2 - if time < basis { at - 1 } else { at }]
+    == periods[if time < basis { at - 1 } else { at }].opening
   periods[if time < basis { at - 1 } else { at }].opening
 }
 
@@ -227,6 +267,61 @@ spec fn is_piece(piece: Period, at: Int, before: [Period], split: Split, basis: 
       source.multiplier.factor,
       split.effect(piece.opening.effective, basis),
     )
+}
+
+// Whether `period` is what `compose_all` should write for the time after `count` splits.
+spec fn is_period_after(period: Period, splits: [Split], basis: Basis, count: Int) -> Bool {
+  0 <= count <= splits.size
+    and period.opening == (if count == 0 { all_time().opening } else { splits[count - 1] })
+    and is_factor_after(period.multiplier.factor, splits, basis, count)
+}
+
+proof fn periods_after_are_exact(periods: [Period], splits: [Split], basis: Basis) {
+  require is_timeline(splits), periods.size == splits.size + 1, periods.size <= Size.max_items()
+  require every at in 0..periods.size {
+    is_period_after(periods[at], splits, basis, splits.size - at)
+  }
+
+  claim is_ordered(periods) and splits_of(periods) == splits and is_exact(periods, basis)
+
+  prove is_ordered(periods)
+  prove splits_of(periods) == splits
+  prove every time: Time {
+    holding.is_factor_of(factor_at(periods, time), splits, basis, time)
+  } by {
+    at = find(periods, time)
+    prove is_period_after(periods[at], splits, basis, splits.size - at)
+    prove holding.is_after(splits, splits.size - at, time)
+  }
+}
+
+// The first bar that overflows in these periods is the first that their splits take out of range.
+pub proof fn overflow_is_first(periods: [Period], basis: Basis, bars: [Bar], index: Int) {
+  spec splits = splits_of(periods)
+
+  require periods.size <= Size.max_items(), is_ordered(periods), is_exact(periods, basis)
+  require 0 <= index < bars.size, bars[index].overflows(factor_at(periods, bars[index].time))
+  require every i in 0..index { not bars[i].overflows(factor_at(periods, bars[i].time)) }
+
+  claim every time: Time { holding.has_factor(splits, basis, time) } by {
+    prove holding.is_factor_of(factor_at(periods, time), splits, basis, time)
+  }
+
+  claim holding.overflows_bar(splits, basis, bars[index])
+  claim every i in 0..index { not holding.overflows_bar(splits, basis, bars[i]) } by {
+    holding.factor_is_unique(factor_at(periods, bars[i].time), splits, basis, bars[i].time)
+  }
+
+  // No bar overflows at the factor of the basis, which is 1.
+  claim find(periods, bars[index].time) != find(periods, basis.time())
+
+  prove is_timeline(splits)
+  count = splits.size - find(periods, basis.time())
+  prove holding.is_after(splits, count, basis.time())
+  holding.basis_has_factor_one(splits, basis, count)
+  prove holding.is_factor_of(Factor.one(), splits, basis, basis.time())
+  holding.factor_is_unique(factor_at(periods, basis.time()), splits, basis, basis.time())
+  prove factor_at(periods, basis.time()) == Factor.one()
 }
 
 proof fn pieces_are_composed(after: [Period], before: [Period], split: Split, basis: Time) {

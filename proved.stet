@@ -208,6 +208,12 @@ fn use_everything<capacity>(basis: Basis, splits: [Split], quote: Quote, bars: [
 
   var path = PricePath<capacity>(basis), out = copy bars
   for split in splits { path.add(split, bars) }
+  _ = path.reload(splits, bars)
+  for split in splits {
+    _ = path.correct(split, Split { ..split, effective: quote.time }, bars)
+    _ = path.withdraw(split, bars)
+  }
+
   _ = path.splits()
   _ = path.factor_at(quote.time)
   _ = adjusted(path, quote.time, quote.bid)

@@ -72,3 +72,8 @@ pub spec fn Split.shares_on(self, basis: Basis) -> Int {
     :as_of(time) => @shares_at(time)
   }
 }
+
+// The time next to this split on its far side, as seen from the basis.
+internal spec fn Split.time_beyond(self, basis: Basis) -> Time {
+  if @effective <= basis.time() { @effective - 1 } else { @effective }
+}
