@@ -29,6 +29,13 @@ pub fn PricePath.withdraw<capacity>(edit self, split: Split, history: [Bar]) -> 
       }
   }
 
+  // The split is gone, and no other is lost or made up.
+  claim if succeeds {
+    @split_count == before.split_count - 1 and every other: Split {
+      @splits().has(other) == (before.splits().has(other) and other.effective != split.effective)
+    }
+  }
+
   if @mismatch(split) is some(reason) { fail Refused { change: :withdraw, split, reason } }
 
   var buffer = [split; capacity]
@@ -76,6 +83,15 @@ pub fn PricePath.correct<capacity>(
     }
   }
 
+  // The replacement is kept as it was given, and no other split is lost or made up.
+  claim if succeeds {
+    every other: Split {
+      @splits().has(other)
+        == (other == replacement
+          or before.splits().has(other) and other.effective != split.effective)
+    }
+  }
+
   if @mismatch(split) is some(reason) { fail Refused { change: :correct, split, reason } }
   if not replacement.is_valid() {
     fail Refused { change: :correct, split: replacement, reason: :invalid }
@@ -88,6 +104,7 @@ pub fn PricePath.correct<capacity>(
     fail Refused { change: :correct, split: replacement, reason: :conflict(other) }
   }
 
+  proof timeline.replacing_keeps_others(@splits(), split.effective, replacement)
   timeline.insert(edit buffer[..@split_count], replacement)
   @replace_splits(buffer[..@split_count], history) catch overflow {
     fail Refused { change: :correct, split: replacement, reason: overflow.reason }
@@ -114,6 +131,12 @@ pub fn PricePath.reload<capacity>(edit self, entries: [Split], history: [Bar]) -
     refused.change is :reload
       and (refused.is_first_bad_entry(entries, capacity)
         or is_loadable(entries, capacity) and refused.is_overflow_of(wanted, @basis, history))
+  }
+
+  // No entry is lost, and nothing else is held.
+  claim if succeeds {
+    every entry in entries { timeline.has_match(@splits(), entry) }
+      and every held in @splits() { entries.has(held) }
   }
 
   var buffer = [periods.all_time().opening; capacity]

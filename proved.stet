@@ -1,7 +1,9 @@
 // Laws about several calls. This file is only here for its proofs, and users can't import it.
 import ./factor { Factor, Ticks }
 import ./holding
-import ./splitadjust { Bar, Basis, PricePath, Quote, Split, Time }
+import ./span
+import ./splitadjust { Bar, Basis, PricePath, Quote, Refused, Span, Split, Time }
+import ./timeline
 
 // Applies the factors in turn, and also as one composed factor. Returns both prices, or none if a
 // step had to round or something overflowed.
@@ -185,35 +187,144 @@ proof fn exact_price_is_given(factor: Factor, price: Int, exact: Int, given: Tic
   claim factor.overflows(price) == not (Int.min_value() <= exact <= Int.max_value())
 }
 
+// A path keeps no trace of how it came by its splits.
+pub proof fn same_splits_give_same_prices<capacity>(
+  path: PricePath<capacity>,
+  other: PricePath<capacity>,
+  time: Time,
+  price: Ticks,
+) {
+  require path.basis == other.basis, path.splits() == other.splits()
+  claim path.factor_at(time) == other.factor_at(time)
+  claim adjusted(path, time, price) == adjusted(other, time, price)
+
+  holding.factor_is_unique(path.factor_at(time), path.splits(), path.basis, time)
+  prove path.factor_at(time) == other.factor_at(time)
+  factor.equal_values_round_alike(
+    path.factor_at(time),
+    price,
+    adjusted(path, time, price),
+    other.factor_at(time),
+    price,
+    adjusted(other, time, price),
+  )
+}
+
+pub type Request = withdraw(Split) | correct(Split, Split) | reload(List<Split>)
+
+// A batch job that rebuilds only the span is left with no stale price, and a handler that ignores
+// duplicates misses no refusal.
+pub fn change_is_safe_to_follow<capacity>(
+  edit path: PricePath<capacity>,
+  request: Request,
+  history: [Bar],
+  time: Time,
+  price: Ticks,
+) -> Span? {
+  claim if succeeds and not span.covers(result, time) {
+    adjusted(path, time, price) == adjusted(old path, time, price)
+  }
+
+  claim if fails Refused(refused) { refused.reason is not :duplicate }
+
+  spec before = path
+  changed = match request {
+    :withdraw(split) => path.withdraw(split, history)
+    :correct(split, replacement) => path.correct(split, replacement, history)
+    :reload(entries) => path.reload(entries, history)
+  }
+
+  prove if not span.covers(changed, time) {
+    adjusted(path, time, price) == adjusted(before, time, price)
+  } by {
+    prove path.factor_at(time) == before.factor_at(time)
+    factor.equal_values_round_alike(
+      path.factor_at(time),
+      price,
+      adjusted(path, time, price),
+      before.factor_at(time),
+      price,
+      adjusted(before, time, price),
+    )
+  }
+
+  changed
+}
+
+// Reloading a saved path's splits restores it, whatever the path held, and isn't refused unless a
+// bar overflowed on the saved path too.
+pub fn reload_restores<capacity>(
+  edit path: PricePath<capacity>,
+  saved: PricePath<capacity>,
+  history: [Bar],
+) {
+  proved require path.basis == saved.basis
+  claim succeeds == every bar in history { not bar.overflows(saved.factor_at(bar.time)) }
+  claim if succeeds { path.splits() == saved.splits() }
+
+  splits = saved.splits()
+  prove every count in 0..=splits.size {
+    timeline.of_entries(splits[..count]) == splits[..count]
+  } by {
+    timeline.entries_in_order_are_kept(splits[..count])
+  }
+
+  prove every time: Time { holding.has_factor(splits, saved.basis, time) } by {
+    prove holding.is_factor_of(saved.factor_at(time), splits, saved.basis, time)
+  }
+
+  prove every bar in history {
+    holding.overflows_bar(splits, saved.basis, bar) == bar.overflows(saved.factor_at(bar.time))
+  } by {
+    holding.factor_is_unique(saved.factor_at(bar.time), splits, saved.basis, bar.time)
+  }
+
+  prove timeline.of_entries(splits) == splits
+  _ = path.reload(splits, history)
+  prove path.splits() == splits
+  prove every bar in history { not bar.overflows(saved.factor_at(bar.time)) } by {
+    same_splits_give_same_prices(path, saved, bar.time, 0)
+  }
+}
+
 // A generic function is only proved at the sizes that something calls it with. So this list is the
 // capacities at which `PricePath` and the laws above are proved, and README.md repeats it.
-pub fn proved_capacities(basis: Basis, splits: [Split], quote: Quote, bars: [Bar]) {
-  use_everything<0>(basis, splits, quote, bars)
-  use_everything<1>(basis, splits, quote, bars)
-  use_everything<2>(basis, splits, quote, bars)
-  use_everything<3>(basis, splits, quote, bars)
-  use_everything<4>(basis, splits, quote, bars)
-  use_everything<8>(basis, splits, quote, bars)
-  use_everything<16>(basis, splits, quote, bars)
-  use_everything<32>(basis, splits, quote, bars)
-  use_everything<64>(basis, splits, quote, bars)
-  use_everything<128>(basis, splits, quote, bars)
+pub fn proved_capacities(
+  basis: Basis,
+  splits: [Split],
+  request: Request,
+  quote: Quote,
+  bars: [Bar],
+) {
+  use_everything<0>(basis, splits, request, quote, bars)
+  use_everything<1>(basis, splits, request, quote, bars)
+  use_everything<2>(basis, splits, request, quote, bars)
+  use_everything<3>(basis, splits, request, quote, bars)
+  use_everything<4>(basis, splits, request, quote, bars)
+  use_everything<8>(basis, splits, request, quote, bars)
+  use_everything<16>(basis, splits, request, quote, bars)
+  use_everything<32>(basis, splits, request, quote, bars)
+  use_everything<64>(basis, splits, request, quote, bars)
+  use_everything<128>(basis, splits, request, quote, bars)
 }
 
 // A new method or law has to be called here, or it won't be proved at those capacities.
-fn use_everything<capacity>(basis: Basis, splits: [Split], quote: Quote, bars: [Bar]) {
+fn use_everything<capacity>(
+  basis: Basis,
+  splits: [Split],
+  request: Request,
+  quote: Quote,
+  bars: [Bar],
+) {
   // Nothing that a feed sends can crash a handler, or hang it.
   claim never panics
   claim terminates
 
   var path = PricePath<capacity>(basis), out = copy bars
   for split in splits { path.add(split, bars) }
-  _ = path.reload(splits, bars)
-  for split in splits {
-    _ = path.correct(split, Split { ..split, effective: quote.time }, bars)
-    _ = path.withdraw(split, bars)
-  }
-
+  saved = copy path
+  _ = change_is_safe_to_follow(edit path, request, bars, quote.time, quote.bid)
+  if path.basis == saved.basis { reload_restores(edit path, saved, bars) }
   _ = path.splits()
   _ = path.factor_at(quote.time)
   _ = adjusted(path, quote.time, quote.bid)
@@ -223,6 +334,7 @@ fn use_everything<capacity>(basis: Basis, splits: [Split], quote: Quote, bars: [
 
   // These steps prove nothing here. They're what has each law proved at this capacity.
   proof path_matches_in_turn(path, path.splits(), quote.time, quote.bid)
+  proof same_splits_give_same_prices(path, path, quote.time, quote.bid)
 
   // An `as_of` path's own time is always on its basis.
   if basis is :as_of(then) {

@@ -55,6 +55,8 @@ pub spec fn has_match(splits: [Split], split: Split) -> Bool {
 
 // The first entry at each time, with the oldest first.
 pub spec fn of_entries(entries: [Split]) -> [Split] {
+  claim every split in result { entries.has(split) }
+
   last = entries.last() else return []
   earlier = of_entries(entries[..entries.size - 1])
   if has_time(earlier, last.effective) { earlier } else { with_split(earlier, last) }
@@ -87,4 +89,25 @@ spec fn is_between(split: Split, a: Time, b: Time) -> Bool {
 
 spec fn place_of(splits: [Split], time: Time) -> Int {
   splits.find_where(split => split.effective >= time) else splits.size
+}
+
+// Taking out the split at one time and putting in another leaves the rest alone.
+pub proof fn replacing_keeps_others(splits: [Split], time: Time, replacement: Split) {
+  spec rest = without_time(splits, time)
+
+  require is_timeline(splits)
+
+  claim every other: Split {
+    with_split(rest, replacement).has(other)
+      == (other == replacement or splits.has(other) and other.effective != time)
+  } by {
+    prove rest.has(other) == (splits.has(other) and other.effective != time)
+  }
+}
+
+pub proof fn entries_in_order_are_kept(entries: [Split]) {
+  require is_timeline(entries)
+  claim of_entries(entries) == entries
+
+  if entries.size > 0 { entries_in_order_are_kept(entries[..entries.size - 1]) }
 }
