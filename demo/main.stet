@@ -1,5 +1,5 @@
 // Follows one stock through a split and a reverse split. Times are dates, and ticks are cents.
-import splitadjust { Bar, PricePath, Quote, Split }
+import splitadjust { Bar, PricePath, Quote, Span, Split }
 
 const raw_bars = [
   Bar { time: 2026_03_05, open: 298_00, high: 302_50, low: 297_10, close: 301_00 },
@@ -23,7 +23,8 @@ fn main() {
   }
 
   // A split has been announced, so a handler puts today's prices in the new shares too.
-  path.add(Split { effective: 2026_04_01, new_shares: 2, old_shares: 1 }, raw_bars)
+  announced = Split { effective: 2026_04_01, new_shares: 2, old_shares: 1 }
+  path.add(announced, raw_bars)
   quote = path.adjust_quote(Quote { time: 2026_03_10, bid: 1000_01, ask: 1000_05 })
   trade = path.adjust_price(2026_03_10, 1000_04)
   Console.print("live: bid {quote.bid}, ask {quote.ask}, trade {trade}")
@@ -31,4 +32,24 @@ fn main() {
   // The feed sends a ratio that would take the history out of range.
   absurd = Split { effective: 2026_05_01, new_shares: 1, old_shares: 1_000_000_000_000_000 }
   path.add(absurd, raw_bars) catch refused { Console.print("{refused}") }
+
+  // The announced split is postponed and then canceled, and that night's list agrees.
+  postponed = Split { ..announced, effective: 2026_04_08 }
+  report("postponed", path.correct(announced, postponed, raw_bars))
+  report("canceled", path.withdraw(postponed, raw_bars))
+  nightly = [
+    Split { effective: 2026_03_09, new_shares: 1, old_shares: 10 },
+    Split { effective: 2026_03_06, new_shares: 3, old_shares: 1 },
+  ]
+
+  report("reloaded", path.reload(nightly, raw_bars))
+}
+
+fn report(change: Str, changed: Span?) {
+  if changed is some(span) {
+    first = if span.first == Int.min_value() { "the start" } else { "{span.first}" }
+    Console.print("{change}: rebuild from {first} to {span.last}")
+  } else {
+    Console.print("{change}: nothing to rebuild")
+  }
 }
