@@ -1,4 +1,4 @@
-// Times the package on a market's worth of quotes, and on years of bars.
+// Times the package on a market's worth of quotes, on years of bars, and on changes to a path.
 import random
 import splitadjust { Bar, PricePath, Quote, Split }
 import extra/timing
@@ -31,6 +31,20 @@ fn rebuild(path: PricePath<16>, bars: [Bar], edit out: [Bar]) {
   path.adjust_bars(bars, edit out) catch e { panic("{e}") }
 }
 
+// Postpones a path's newest split, withdraws it, and then reloads the list that the path began
+// with.
+fn change_and_restore(edit path: PricePath<16>, saved: [Split], history: [Bar]) {
+  newest = saved[saved.size - 1]
+  postponed = Split { ..newest, effective: newest.effective + 7 }
+  {
+    _ = path.correct(newest, postponed, history)
+    _ = path.withdraw(postponed, history)
+    _ = path.reload(saved, history)
+  } catch e {
+    panic("{e}")
+  }
+}
+
 fn main() {
   path = sample_path()
   market = List.filled(instrument_count, path)
@@ -45,6 +59,9 @@ fn main() {
   by_minute = timing.inputs_with_size([sample_bars(minutes)], "bars", bars => bars.size)
   var daily_out = sample_bars(days), minute_out = sample_bars(minutes)
   var adjusted = feed.map(((_, quote)) => quote), trades = List.filled(feed.size, 0)
+  saved = timing.inputs_with_size([path.splits()], "changes", _ => 3)
+  history = sample_bars(minutes)
+  var changing = copy path
 
   report = timing.run((edit bench) => {
     bench.time("trades of 1 instrument", quotes, batch => {
@@ -67,6 +84,12 @@ fn main() {
 
     bench.time("30 years of daily bars", daily, bars => rebuild(path, bars, edit daily_out))
     bench.time("10 years of minute bars", by_minute, bars => rebuild(path, bars, edit minute_out))
+    bench.time("3 changes", saved, splits => change_and_restore(edit changing, splits, []))
+    bench.time(
+      "3 changes, with minute bars",
+      saved,
+      splits => change_and_restore(edit changing, splits, history),
+    )
   })
 
   Console.print(report.text())
