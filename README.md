@@ -24,23 +24,51 @@ fn main() {
 }
 ```
 
+When a feed changes a split, the path says which bars to rebuild. Here a split is postponed by a week:
+
+```stet
+import market/splitadjust { Bar, PricePath, Split }
+
+fn main() {
+  // Ten years of daily bars, in order of time.
+  raw = List.filled_by(3650, day => Bar { time: day, open: 600, high: 600, low: 600, close: 600 })
+  announced = Split { effective: 3640, new_shares: 3, old_shares: 1 }
+  var path = PricePath<16>(:latest), adjusted = copy raw
+  path.add(announced, raw)
+  path.adjust_bars(raw, edit adjusted)
+
+  postponed = Split { ..announced, effective: 3647 }
+  if path.correct(announced, postponed, raw) is some(span) {
+    // A span includes both its ends. They can be the least and greatest Int, so don't add to them.
+    start = raw.partition_point(bar => bar.time < span.first)
+    end = raw.partition_point(bar => bar.time <= span.last)
+    path.adjust_bars(raw[start..end], edit adjusted[start..end])
+    Console.print("{end - start} {adjusted[3646].close} {adjusted[3647].close}")  // 7 200 600
+  }
+}
+```
+
 demo/main.stet is a longer example. Build it with `stet build demo/main.stet -o tmp/demo`.
 
 | Call | What it does |
 |-|-|
 | `PricePath<n>(basis)` | Makes a path with room for n splits, at 64 bytes each, in the value itself. Prices come out in the `:original` shares, the `:latest`, or those `:as_of(time)`. |
-| `add(split, history)` | Composes a split onto the path, in any order of time. It fails with `Refused { split, reason }` if a factor or a bar of `history` would overflow, the path is full or has a split at that time, or the split is invalid. Pass `[]` if you keep no bars. |
+| `add(split, history)` | Composes a split onto the path, in any order of time. It fails with `Refused { split, reason, change }` if a factor or a bar of `history` would overflow, the path is full or has a split at that time, or the split is invalid. Pass `[]` if you keep no bars. |
+| `withdraw(split, history)` | Removes the split with that time and ratio, so 6 for 2 withdraws 3 for 1. It's refused if the split is `:invalid`, `:not_held`, or a `:conflict` with the one at that time. |
+| `correct(split, replacement, history)` | Changes a split's time, its ratio or both in one step, even on a full path. `split` is checked as for `withdraw`. Then the replacement is refused if it's `:invalid`, or a `:conflict` with another split at its time. |
+| `reload(splits, history)` | Leaves the path with just these splits, given in any order, and skips repeats. It's refused for the first entry that's `:invalid`, is a `:conflict` with an earlier entry, or finds the path `:full`. |
 | `adjust_quote(quote)`, `adjust_price(time, price)` | Adjusts a raw quote or price, or fails with `PriceOverflow`. |
 | `adjust_bars(bars, edit out)` | Adjusts raw bars, in any order, into a buffer of the same size. It stops with `BarOverflow { index }` at the first that doesn't fit. |
 | `factor_at(time)` | Returns the exact `Factor`, which has `numerator`, `denominator`, `compose`, `inverse` and `apply`. To adjust a volume, apply its inverse. |
 | `splits()` | Returns a new list of the splits, oldest first, to save them or to build a path on another basis. |
 
+- `withdraw`, `correct` and `reload` return a `Span { first, last }` of the first and last times whose factor changed, or none if none did. They're also refused if a factor or a bar of `history` would overflow under the splits that they would leave. NOTES.md says which split each refusal names.
 - A time is an Int in any unit. A price at a split's `effective` time is already in the new shares, and a bar mustn't span a split.
 - A factor's terms are unsigned 64-bit integers, which is room for nine 3% stock dividends and not ten.
 - Prices are signed, and round half away from zero, even to 0. Choose ticks that are fine enough for the smallest adjusted price.
-- A path doesn't remember a refusal, and goes on adjusting without that split. So after any but a `:duplicate`, stop using that instrument's prices until you've dealt with it.
-- To restore a path from `splits()`, add them outward from the basis, which for `:latest` is newest first, and pass `[]` as the history. In another order, or with bars, one can be refused for an overflow that the rest would have undone.
-- Keep your raw prices, and adjust from those after each new split, so that nothing is rounded twice.
+- A path doesn't remember a refusal, and goes on adjusting with the splits that it had. So after any but a `:duplicate`, which only `add` gives, stop using that instrument's prices until you've dealt with it.
+- To restore a path, `reload` its saved `splits()` into one on the same basis.
+- Keep your raw prices, and adjust from those after each change, so that nothing is rounded twice.
 
 ## Speed
 Ordinary prices take two multiplications and no division. bench/main.stet measured these on one core of a shared 2.7 GHz Xeon, whose speed varied between runs:
@@ -51,16 +79,27 @@ Ordinary prices take two multiplications and no division. bench/main.stet measur
 | A quote, for any of 10,000 instruments | 10 to 18 ns |
 | 30 years of daily bars (7,560) | 20 to 50 µs |
 | 10 years of minute bars (982,800) | 7 to 9 ms |
+| Withdrawing, correcting or reloading, with 6 splits | 0.3 to 0.5 µs |
+| The same, with those minute bars as `history` | 7 to 10 ms |
+
+A reload sorts its list by insertion, so one of many thousands of splits is much faster with the oldest first.
 
 ## What's proved
 **Factors**
 - Every factor is in lowest terms. Composing two gives their exact product, and fails only if no 64-bit ratio equals it.
 - At every time, a path's factor is the exact product of the splits that `splits()` lists, on the path's basis.
-- `splits()` lists every accepted split just as it was given, and no others, with the oldest first.
+- `splits()` lists every split that's held just as it was given, with the oldest first. Adding puts in that split, and leaves the rest alone.
+- Two paths of one capacity with the same basis and splits have the same factors and prices, however they came to hold them.
 
-**Refusals**
+**Adding**
 - A refused split changes nothing. The refusal names it, and gives the first reason that's true of it. If none is, the split is accepted, and every bar of `history` is still in range.
 - A second split at one time is always refused. A valid one is a `:duplicate` if its ratio is exactly that of the first, and otherwise a `:conflict` that names the first.
+
+**Withdrawing, correcting and reloading**
+- A withdrawal removes just the split that matches, and a correction puts its replacement there instead. A reload leaves the first entry at each time, and nothing else. The basis stays, and every bar of `history` is in range afterward.
+- A refused change changes nothing. The refusal has the kind of change, and the reason and the split that NOTES.md gives. It's never a `:duplicate`, and an overflow is always one that the resulting splits would have. If there's no such reason, the change is accepted.
+- The span begins and ends with a time whose factor changed, and has every such time. No adjusted price outside it changes.
+- Reloading the splits of a path with the same basis and capacity restores them. That's refused only if a bar of `history` overflows on that path too.
 
 **Prices**
 - Each adjusted price of a quote or a bar is the nearest tick, with a half going away from zero. Adjusting fails just when that tick doesn't fit in 64 bits, and the failure has the price's time, or the index of the first such bar.
@@ -70,13 +109,13 @@ Ordinary prices take two multiplications and no division. bench/main.stet measur
 - A bid that was at or below its ask stays so, and a bar's open and close stay between its low and high.
 
 **Running**
-- Adjusting a quote, a price or bars, and adding a split, never allocates or frees memory. The compiler checks that in this package's native build, and not for JavaScript. To have it checked in your own build, put `claim never allocates` and `claim never frees` on your handler, as test/importer.sh does.
+- Adjusting a quote, a price or bars, and each of the four changes, never allocates or frees memory. The compiler checks that in this package's native build, and not for JavaScript. To have it checked in your own build, put `claim never allocates` and `claim never frees` on your handler, as test/importer.sh does.
 - No call panics, given arguments of the right types and an `out` as long as `bars`. That size, and that a `Factor`'s terms aren't zero, are checked at run time where the caller hasn't proved them.
-- Adding a split and adjusting always come to an end.
+- Changing a path and adjusting always come to an end.
 
 ### Where the proofs stop
 The arithmetic and the work on periods are proved for any number of splits. `PricePath`, which holds their buffer, is proved at capacities **0, 1, 2, 3, 4, 8, 16, 32, 64 and 128**, and so is all that's said above about a path. Any other capacity runs the same source. To prove a call at yours, put a claim on your own function that makes it, as test/importer.sh does at 20.
 
-The proofs take the claims of Stet's standard library as given. They can't tell whether your times are right, or whether a bar spans a split, and `add` only protects the bars that you pass it.
+The proofs take the claims of Stet's standard library as given. They can't tell whether your times are right, or whether a bar spans a split, and a change only protects the bars that you pass it.
 
-The words of the messages, and how a `Factor` or a `Split` prints, are only tested. So are the example above, and the way to restore a path. The tests also compare factors, refusals and prices with a plain model in big integers, at capacities 6 and 100.
+The words of the messages, and how a `Factor` or a `Split` prints, are only tested. So are the examples above. The tests also compare factors, refusals, spans and prices with a plain model in big integers, at capacities 4, 6 and 100.

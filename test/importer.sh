@@ -1,5 +1,5 @@
 #!/bin/sh
-# Adds the package to a new project, and runs README.md's example there. Then it proves a caller's
+# Adds the package to a new project, and runs README.md's examples there. Then it proves a caller's
 # own claims at a capacity that proved.stet doesn't list. An importer's proof is stricter than the
 # package's own, so it can fail where `stet prove` passes here.
 set -eu
@@ -12,7 +12,10 @@ stet new "$work/importer" tool empty
 cd "$work/importer"
 stet add "$package" market/splitadjust
 
-sed -n '/^```stet$/,/^```$/p' "$package/README.md" | grep -v '^```' > "$work/example"
+# Takes README.md's nth example as the one to run.
+use_example() {
+  awk -v n="$1" '/^```/ { inside = /stet/ && ++seen == n; next } inside' "$package/README.md" > "$work/example"
+}
 
 # Runs the example after a sed edit, and checks its exit code, its output and the reason that it logs.
 expect_example() {
@@ -32,6 +35,14 @@ earlier() { echo "s/^  var path = .*/&; $1/"; }
 ratio() { echo "s/new_shares: 3, old_shares: 1/new_shares: $1, old_shares: $2/"; }
 
 failed=0
+
+# The postponement rebuilds a week, and so does bringing the split forward. A refusal stops it.
+use_example 2
+expect_example '' 0 '7 200 600' ''
+expect_example 's/effective: 3647/effective: 3633/' 0 '7 600 600' ''
+expect_example 's/correct(announced,/correct(postponed,/' 1 '' 'the path has no split at that time'
+
+use_example 1
 expect_example '' 0 '10033 10000 10002' ''
 
 # Callers copy the example, so it has to give prices just when the path has its split. That's so
@@ -58,6 +69,33 @@ pub fn record(edit path: PricePath<20>, split: Split) {
   claim if fails { identical(path, old path) }
 
   path.add(split, [])
+}
+
+pub fn cancel(edit path: PricePath<20>, split: Split, history: [Bar]) {
+  claim never allocates
+  claim never frees
+  claim if succeeds { not path.splits().has(split) }
+  claim if fails { identical(path, old path) }
+
+  _ = path.withdraw(split, history)
+}
+
+pub fn restate(edit path: PricePath<20>, split: Split, replacement: Split, history: [Bar]) {
+  claim never allocates
+  claim never frees
+  claim if succeeds { path.splits().has(replacement) }
+  claim if fails { identical(path, old path) }
+
+  _ = path.correct(split, replacement, history)
+}
+
+pub fn nightly(edit path: PricePath<20>, entries: [Split], history: [Bar]) {
+  claim never allocates
+  claim never frees
+  claim if succeeds { every held in path.splits() { entries.has(held) } }
+  claim if fails { identical(path, old path) }
+
+  _ = path.reload(entries, history)
 }
 
 pub fn trade(path: PricePath<20>, time: Int, price: Int) -> Int {
