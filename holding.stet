@@ -194,7 +194,6 @@ proof fn shares_step_by_ratio(splits: [Split], index: Int) {
   product_without(before, index)
   product_without(after, index)
   prove before.without(index) == after.without(index)
-  prove product(before) * split.new_shares == product(after) * split.old_shares
 }
 
 // The splits, the basis and the time leave no choice of factor.
@@ -228,6 +227,7 @@ pub proof fn basis_has_factor_one(splits: [Split], basis: Basis, count: Int) {
   prove splits.map(split => split.shares_at(basis.time()))
     == splits.map(split => split.shares_on(basis))
 
+  // So 1 is right at the basis's own time, and all through its period.
   factor_lasts(Factor.one(), splits, basis, count, basis.time())
 }
 
@@ -245,7 +245,6 @@ pub proof fn factor_steps_outward(splits: [Split], basis: Basis, at: Int, near: 
     far.is_product(near, effect) == is_factor_of(far, splits, basis, beyond)
   } by {
     within = if is_in_basis { split.effective } else { split.effective - 1 }
-    prove is_factor_of(near, splits, basis, within)
     shares_step_by_ratio(splits, at)
     shares_are_positive(splits, basis)
     ratio_steps(
@@ -284,7 +283,6 @@ proof fn ratio_steps(
   require step.numerator * step_bottom == step.denominator * step_top
   claim far.is_product(near, step) == (far.numerator * bottom == far.denominator * far_top)
 
-  prove (far_top * step.denominator - near_top * step.numerator) * step_bottom == 0
   prove far_top * step.denominator == near_top * step.numerator
   prove (
     far.numerator * near.denominator * step.denominator

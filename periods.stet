@@ -98,6 +98,7 @@ pub fn compose_all(splits: [Split], basis: Basis, edit out: [Period]) -> Split? 
   proof holding.basis_has_factor_one(splits, basis, in_basis)
   out[splits.size - in_basis] = period_after(splits, in_basis, factor)
   for at in reverse 0..in_basis {
+    // The running factor is that of the period that was written last.
     invariant is_factor_after(factor, splits, basis, at)
     invariant every done in splits.size - in_basis..splits.size - at + 1 {
       is_period_after(out[done], splits, basis, splits.size - done)
@@ -115,7 +116,6 @@ pub fn compose_all(splits: [Split], basis: Basis, edit out: [Period]) -> Split? 
 
   factor = Factor.one()
   for at in in_basis..splits.size {
-    invariant is_factor_after(factor, splits, basis, at)
     invariant every done in splits.size - at..out.size {
       is_period_after(out[done], splits, basis, splits.size - done)
     }
@@ -149,12 +149,7 @@ pub fn list_others(periods: [Period], time: Time, edit out: [Split]) {
   claim out == timeline.without_time(splits_of(periods), time)
 
   older = out.size - find(periods, time)
-  prove splits_of(periods)[older].effective == time
   for at in 0..out.size {
-    invariant every done in 0..at {
-      out[done] == splits_of(periods)[if done < older { done } else { done + 1 }]
-    }
-
     out[at] = periods[if at < older { out.size - at } else { out.size - at - 1 }].opening
   }
 }
@@ -284,13 +279,10 @@ proof fn periods_after_are_exact(periods: [Period], splits: [Split], basis: Basi
 
   claim is_ordered(periods) and splits_of(periods) == splits and is_exact(periods, basis)
 
-  prove is_ordered(periods)
-  prove splits_of(periods) == splits
   prove every time: Time {
     holding.is_factor_of(factor_at(periods, time), splits, basis, time)
   } by {
     at = find(periods, time)
-    prove is_period_after(periods[at], splits, basis, splits.size - at)
     prove holding.is_after(splits, splits.size - at, time)
   }
 }
@@ -303,9 +295,7 @@ pub proof fn overflow_is_first(periods: [Period], basis: Basis, bars: [Bar], ind
   require 0 <= index < bars.size, bars[index].overflows(factor_at(periods, bars[index].time))
   require every i in 0..index { not bars[i].overflows(factor_at(periods, bars[i].time)) }
 
-  claim every time: Time { holding.has_factor(splits, basis, time) } by {
-    prove holding.is_factor_of(factor_at(periods, time), splits, basis, time)
-  }
+  claim every time: Time { holding.has_factor(splits, basis, time) }
 
   claim holding.overflows_bar(splits, basis, bars[index])
   claim every i in 0..index { not holding.overflows_bar(splits, basis, bars[i]) } by {
@@ -315,13 +305,9 @@ pub proof fn overflow_is_first(periods: [Period], basis: Basis, bars: [Bar], ind
   // No bar overflows at the factor of the basis, which is 1.
   claim find(periods, bars[index].time) != find(periods, basis.time())
 
-  prove is_timeline(splits)
   count = splits.size - find(periods, basis.time())
-  prove holding.is_after(splits, count, basis.time())
   holding.basis_has_factor_one(splits, basis, count)
-  prove holding.is_factor_of(Factor.one(), splits, basis, basis.time())
   holding.factor_is_unique(factor_at(periods, basis.time()), splits, basis, basis.time())
-  prove factor_at(periods, basis.time()) == Factor.one()
 }
 
 proof fn pieces_are_composed(after: [Period], before: [Period], split: Split, basis: Time) {

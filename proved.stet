@@ -199,7 +199,6 @@ pub proof fn same_splits_give_same_prices<capacity>(
   claim adjusted(path, time, price) == adjusted(other, time, price)
 
   holding.factor_is_unique(path.factor_at(time), path.splits(), path.basis, time)
-  prove path.factor_at(time) == other.factor_at(time)
   factor.equal_values_round_alike(
     path.factor_at(time),
     price,
@@ -324,7 +323,7 @@ fn use_everything<capacity>(
   for split in splits { path.add(split, bars) }
   saved = copy path
   _ = change_is_safe_to_follow(edit path, request, bars, quote.time, quote.bid)
-  if path.basis == saved.basis { reload_restores(edit path, saved, bars) }
+  reload_restores(edit path, saved, bars)
   _ = path.splits()
   _ = path.factor_at(quote.time)
   _ = adjusted(path, quote.time, quote.bid)
@@ -334,6 +333,8 @@ fn use_everything<capacity>(
 
   // These steps prove nothing here. They're what has each law proved at this capacity.
   proof path_matches_in_turn(path, path.splits(), quote.time, quote.bid)
+
+  // Any path has the same splits as itself.
   proof same_splits_give_same_prices(path, path, quote.time, quote.bid)
 
   // An `as_of` path's own time is always on its basis.

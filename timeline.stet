@@ -100,8 +100,6 @@ pub proof fn replacing_keeps_others(splits: [Split], time: Time, replacement: Sp
   claim every other: Split {
     with_split(rest, replacement).has(other)
       == (other == replacement or splits.has(other) and other.effective != time)
-  } by {
-    prove rest.has(other) == (splits.has(other) and other.effective != time)
   }
 }
 
