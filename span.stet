@@ -8,13 +8,15 @@ pub data Span { first: Time, last: Time }
 // Returns the first and last times whose factor isn't the same in both lists of periods, or none if
 // there's no such time.
 pub fn of_change(before: [Period], after: [Period]) -> Span? {
-  require before.size >= 1, after.size >= 1
   proved require is_ordered(before), is_ordered(after)
   claim is_span_of(result, before, after)
 
   // This goes back through time, in stretches that have no split of either list inside them.
   var changed: Span? = none, last = Int.max_value()
-  loop {
+  var was_at: Size = 0, now_at: Size = 0
+  while was_at < before.size and now_at < after.size {
+    // Each position is that of the period which `last` is in.
+    invariant was_at == periods.find(before, last) and now_at == periods.find(after, last)
     invariant changed is not some(found) or last < found.first
     invariant changed is not some(found)
       or differ(before, after, found.first) and differ(before, after, found.last)
@@ -22,15 +24,14 @@ pub fn of_change(before: [Period], after: [Period]) -> Span? {
       if time > last and differ(before, after, time) { covers(changed, time) }
     }
 
-    decreases last - Int.min_value()
+    decreases before.size - was_at + after.size - now_at
 
-    was = before[periods.find(before, last)]
-    now = after[periods.find(after, last)]
+    was = before[was_at]
+    now = after[now_at]
     first = max(was.opening.effective, now.opening.effective)
     prove every time: Time {
       if first <= time <= last {
-        periods.find(before, time) == periods.find(before, last)
-          and periods.find(after, time) == periods.find(after, last)
+        periods.find(before, time) == was_at and periods.find(after, time) == now_at
       }
     }
 
@@ -38,9 +39,13 @@ pub fn of_change(before: [Period], after: [Period]) -> Span? {
       changed = Span { first, last: changed?.last else last }
     }
 
-    if first == Int.min_value() { return changed }
+    if first == Int.min_value() { break }
     last = first - 1
+    if was.opening.effective == first { was_at += 1 }
+    if now.opening.effective == first { now_at += 1 }
   }
+
+  changed
 }
 
 pub spec fn covers(span: Span?, time: Time) -> Bool {
