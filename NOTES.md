@@ -1,7 +1,9 @@
 # Notes
 
 ## Open questions
-None.
+**Should trimming be able to drop a split that's after the basis?** The ticket says that it drops every split at or before the cutoff, and that no price from the cutoff on changes. By rules 1 and 8, both can't be so if the basis is before the cutoff. An `:original` path with 2 for 1 at time 10 adjusts 600 at time 15 to 1,200, and without that split it gives 600.
+
+For now, trimming keeps such splits, as "Trimming" below says. So it seldom frees anything on an `:original` path. To drop them, a path would have to move its basis, or carry their product in a factor that `splits()` doesn't list. That would break rules 1 and 8 and restoring by `reload`, and wouldn't free the factors' 64 bits.
 
 ## Rules that must always hold
 1. Every factor is the exact product of its splits, in lowest terms.
@@ -13,6 +15,7 @@ None.
 7. Adjusting a quote or changing a path never allocates or frees memory.
 8. A path's factors and prices depend only on its basis and the splits that it holds, however it came to hold them.
 9. No adjusted price changes outside the span that a withdrawal, a correction or a reload returns.
+10. Trimming changes no factor or adjusted price from the cutoff on.
 
 ## Other rules
 **Limits**
@@ -37,3 +40,9 @@ None.
 - For a factor, a reload names the first split, going outward from the basis, beyond which the factor doesn't fit. If there's one on each side, it names the earlier in time. For history, it names the first bar that wouldn't fit, and the split nearest that bar of those between it and the basis.
 - Each returns the first and last times, both included, whose factor differs from before, or none. Some times between them may be unchanged. A span with no start begins at the least Int, and one with no end stops at the greatest.
 - A refusal's message says which kind of change was refused, the split and the reason.
+
+**Trimming**
+- Any time can be a cutoff, and trimming is never refused. It drops the splits at or before the cutoff, frees their places, and returns how many there were.
+- Where that would break rule 10, it drops only as many of the oldest as it can without doing so. That's just when the cutoff is after the basis and its factor isn't 1. The splits up to the basis still go, and so does a run of the next ones whose ratios multiply to 1.
+- A price from before the cutoff is still adjusted, without the dropped splits.
+- A path doesn't remember the cutoff. A dropped split is `:not_held`, and adding or reloading can bring it back.
