@@ -1,7 +1,8 @@
 // Changes to the splits that a path already holds.
 //
-// Each lists the splits that the path would end up with, and works out every factor again from
-// those. So no overflow can come from a step on the way, and nothing is left of the old splits.
+// Each but `trim` lists the splits that the path would end up with, and works out every factor
+// again from those. So no overflow can come from a step on the way, and nothing is left of the old
+// splits.
 part of splitadjust
 
 // Removes the split that has this time and ratio. Returns the first and last times whose factor has
@@ -142,6 +143,26 @@ pub fn PricePath.reload<capacity>(edit self, entries: [Split], history: [Bar]) -
   var buffer = [periods.all_time().opening; capacity]
   count = collect(entries, edit buffer)
   @replace_splits(buffer[..count], history)
+}
+
+// Drops the splits at or before `cutoff`, which is the earliest time that the caller still has
+// prices for, and returns how many it dropped. No factor or price changes from the cutoff on, but
+// an earlier price is then adjusted without those splits.
+//
+// A split after the basis is part of every later factor. So if the cutoff is after the basis, this
+// drops only as many of the oldest splits as it can without changing those factors.
+pub fn PricePath.trim<capacity>(edit self, cutoff: Time) -> Size {
+  claim never allocates
+  claim never frees
+  claim terminates
+
+  // The periods that stay keep their factors, and the oldest now reaches back through all time.
+  kept = periods.oldest_needed(@periods(), cutoff, @basis.time())
+  dropped = @split_count - kept
+  @slots[kept].opening = periods.all_time().opening
+  @slots[kept + 1..].fill(periods.all_time())
+  @split_count = kept
+  dropped
 }
 
 // Writes a reload's splits to the start of `buffer`, with the oldest first, and returns how many

@@ -154,6 +154,22 @@ pub fn list_others(periods: [Period], time: Time, edit out: [Split]) {
   }
 }
 
+// Returns the position of the oldest period that a trim at this cutoff has to keep.
+//
+// That's the cutoff's own, unless it's opened by a split after the basis. Such splits are part of
+// every later factor, so they can only go where they've multiplied out to 1.
+pub fn oldest_needed(periods: [Period], cutoff: Time, basis: Time) -> Size {
+  require periods.size >= 1
+  claim result < periods.size
+
+  for at in find(periods, cutoff)..periods.size - 1 {
+    period = periods[at]
+    if period.opening.effective <= basis or period.multiplier.factor == Factor.one() { return at }
+  }
+
+  periods.size - 1
+}
+
 // Returns the split nearest to a time, of those between it and the basis. There has to be one.
 pub fn nearest_split(periods: [Period], time: Time, basis: Time) -> Split {
   require periods.size >= 1
