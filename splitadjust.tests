@@ -846,7 +846,7 @@ test "trimming drops splits after the basis as far as they multiply to 1" {
   expect path == path_of<16>(held[dropped..], :original)
 }
 
-// The model of the three changes follows the ticket's words, on plain lists in any order.
+// The model of the changes follows the tickets' words, on plain lists in any order.
 fn is_invalid(action: Split) -> Bool {
   action.new_shares == 0 or action.old_shares == 0 or action.effective == least
 }
@@ -941,6 +941,17 @@ fn expected_span(before: [Split], after: [Split], basis: Basis) -> Span? {
   Span { first: try changed.min(), last: try changed.max() }
 }
 
+// Drops the splits at or before the cutoff, or as many of the oldest as leave later factors alone.
+fn expected_trim(held: [Split], basis: Basis, cutoff: Time) -> List<Split> {
+  by_time = held.sorted_by(s => s.effective)
+  for dropped in reverse 1..by_time.count(s => s.effective <= cutoff) + 1 {
+    changed = expected_span(held, by_time[dropped..], basis)
+    if changed is not some(span) or span.last < cutoff { return by_time[dropped..] }
+  }
+
+  by_time
+}
+
 // Powers of two cancel each other, and a few of them overflow. Small ratios often match.
 type Shift = Int where 0 <= it <= 4
 type Entry = power(Shift, Shift, Day) | action(Action)
@@ -955,13 +966,63 @@ fn Entry.split(self) -> Split {
 
 // A drawn split is seldom one that the path holds, so a step can pick one by its position.
 type Target = held(u8) | other(Entry)
-type Step = add(Entry) | withdraw(Target) | correct(Target, Entry) | move(u8, Day) | reload(Entries)
+
+type Step =
+  | add(Entry)
+  | withdraw(Target)
+  | correct(Target, Entry)
+  | move(u8, Day)
+  | reload(Entries)
+  | trim(Day)
+
 type Steps = List<Step> where it.size <= 12
 
 fn Target.split(self, held: [Split]) -> Split {
   match self {
     :held(at) => if held.is_empty() { split(2, 1, 0) } else { held[Int(at) % held.size] }
     :other(entry) => entry.split()
+  }
+}
+
+// Trims a path, and checks it against the model. From the cutoff on, that's with the splits that it
+// had before.
+fn expect_trim<capacity>(edit path: PricePath<capacity>, cutoff: Time) {
+  before = copy path
+  held = before.splits()
+  after = expected_trim(held, before.basis, cutoff)
+  expect path.trim(cutoff) == held.size - after.size
+  expect path.splits() == after and path.basis == before.basis
+  for time in edges(held) + [cutoff] {
+    factor = model.factor_at(if time >= cutoff { held } else { after }, before.basis, time)
+    expect factor.lowest_terms()
+      == (u64(path.factor_at(time).numerator), u64(path.factor_at(time).denominator))
+    expect (some(path.adjust_price(time, 1_000_003)) catch _ { none }) == factor.adjust(1_000_003)
+  }
+}
+
+test "trimming agrees with the model, at a cutoff on each side of every split" (
+  then: Day,
+  entries: Entries,
+) {
+  var path = PricePath<6>(each(Basis.original, Basis.latest, Basis.as_of(then)))
+  for entry in entries { _ = try_add(edit path, entry.split()) }
+  for cutoff in edges(path.splits()) {
+    var trimmed = copy path
+    expect_trim(edit trimmed, cutoff)
+    expect trimmed.trim(cutoff) == 0
+  }
+}
+
+test "trimming agrees with the model on every short run of splits that can cancel" {
+  var path = PricePath<4>(each(Basis.original, Basis.as_of(1), Basis.as_of(2)))
+  for time in 1..=4 {
+    (new_shares, old_shares) = each((u64(2), u64(1)), (u64(1), u64(2)), (u64(1), u64(1)))
+    path.add(split(new_shares, old_shares, time), [])
+  }
+
+  for cutoff in 0..=4 {
+    var trimmed = copy path
+    expect_trim(edit trimmed, cutoff)
   }
 }
 
@@ -989,6 +1050,10 @@ test "any run of changes agrees with the model" (
         :correct(action, Split { ..action, effective: day })
       }
       :reload(entries) => :reload(entries.map(entry => entry.split()))
+      :trim(cutoff) => {
+        expect_trim(edit path, cutoff)
+        continue
+      }
     }
 
     after = request.expected(held, basis, 4, history) catch expected {
