@@ -62,6 +62,9 @@ fn main() {
   saved = timing.inputs_with_size([path.splits()], "changes", _ => 3)
   history = sample_bars(minutes)
   var changing = copy path
+  var latest = PricePath<16>(:latest), trimmed = copy latest, dropped = 0
+  _ = latest.reload(path.splits(), [])
+  cutoffs = timing.inputs_with_size([minutes / 2], "trims", _ => 1)
 
   report = timing.run((edit bench) => {
     bench.time("trades of 1 instrument", quotes, batch => {
@@ -90,10 +93,15 @@ fn main() {
       saved,
       splits => change_and_restore(edit changing, splits, history),
     )
+
+    bench.time("copying and trimming a path", cutoffs, cutoff => {
+      trimmed = copy latest
+      dropped = trimmed.trim(cutoff)
+    })
   })
 
   Console.print(report.text())
   Console.print(
-    "checksum {(daily_out + minute_out).sum(bar => bar.close) + adjusted.sum(quote => quote.bid) + trades.sum()}"
+    "checksum {(daily_out + minute_out).sum(bar => bar.close) + adjusted.sum(quote => quote.bid) + trades.sum() + dropped}"
   )
 }
