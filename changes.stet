@@ -152,9 +152,33 @@ pub fn PricePath.reload<capacity>(edit self, entries: [Split], history: [Bar]) -
 // A split after the basis is part of every later factor. So if the cutoff is after the basis, this
 // drops only as many of the oldest splits as it can without changing those factors.
 pub fn PricePath.trim<capacity>(edit self, cutoff: Time) -> Size {
+  spec before = old self
+  spec held = before.splits()
+
   claim never allocates
   claim never frees
   claim terminates
+  claim result <= held.size and @splits() == held[result..] and @basis == before.basis
+  claim every split in held[..result] { split.effective <= cutoff }
+  claim every time: Time {
+    if time >= cutoff { @factor_at(time) == before.factor_at(time) }
+  }
+
+  // An old split only stays if it's after the basis, and the cutoff's factor isn't 1.
+  claim every split in @splits() {
+    if split.effective <= cutoff {
+      split.effective > @basis.time() and before.factor_at(cutoff) != Factor.one()
+    }
+  }
+
+  // Dropping any more of the old splits would change the factor at the cutoff.
+  claim every count in result + 1..=held.size {
+    if held[count - 1].effective <= cutoff {
+      not holding.is_factor_of(before.factor_at(cutoff), held[count..], @basis, cutoff)
+    }
+  } by {
+    periods.dropping_keeps_factor(before.periods(), @basis, held.size - count, cutoff)
+  }
 
   // The periods that stay keep their factors, and the oldest now reaches back through all time.
   kept = periods.oldest_needed(@periods(), cutoff, @basis.time())
@@ -162,6 +186,7 @@ pub fn PricePath.trim<capacity>(edit self, cutoff: Time) -> Size {
   @slots[kept].opening = periods.all_time().opening
   @slots[kept + 1..].fill(periods.all_time())
   @split_count = kept
+  proof periods.trimming_stays_exact(@slots[..kept + 1], before.periods(), @basis)
   dropped
 }
 

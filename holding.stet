@@ -208,7 +208,7 @@ pub proof fn factor_is_unique(found: Factor, splits: [Split], basis: Basis, time
 }
 
 // A factor that's right at one time is right until the next split, and back to the last.
-proof fn factor_lasts(found: Factor, splits: [Split], basis: Basis, count: Int, known: Time) {
+pub proof fn factor_lasts(found: Factor, splits: [Split], basis: Basis, count: Int, known: Time) {
   require is_timeline(splits), is_after(splits, count, known)
   require is_factor_of(found, splits, basis, known)
   claim is_factor_after(found, splits, basis, count)
@@ -289,6 +289,93 @@ proof fn ratio_steps(
       - far.denominator * near.numerator * step.numerator
   ) * bottom
     == (far.numerator * bottom - far.denominator * far_top) * (near.denominator * step.denominator)
+}
+
+proof fn product_of_parts(numbers: [Int], count: Int) {
+  require 0 <= count <= numbers.size
+  claim product(numbers) == product(numbers[..count]) * product(numbers[count..])
+
+  if count < numbers.size { product_of_parts(numbers[..numbers.size - 1], count) }
+}
+
+proof fn shares_of_parts(splits: [Split], count: Int, basis: Basis, time: Time) {
+  spec older = splits[..count]
+  spec newer = splits[count..]
+
+  require 0 <= count <= splits.size
+
+  claim shares_at(splits, time) == shares_at(older, time) * shares_at(newer, time)
+  claim shares_on(splits, basis) == shares_on(older, basis) * shares_on(newer, basis)
+
+  at_time = splits.map(split => split.shares_at(time))
+  product_of_parts(at_time, count)
+  prove at_time[..count] == older.map(split => split.shares_at(time))
+  prove at_time[count..] == newer.map(split => split.shares_at(time))
+
+  on_basis = splits.map(split => split.shares_on(basis))
+  product_of_parts(on_basis, count)
+  prove on_basis[..count] == older.map(split => split.shares_on(basis))
+  prove on_basis[count..] == newer.map(split => split.shares_on(basis))
+}
+
+// A factor is still right without the oldest splits just when they leave the holding as it is on
+// the basis.
+proof fn older_shares_cancel(found: Factor, splits: [Split], count: Int, basis: Basis, time: Time) {
+  spec older = splits[..count]
+  spec newer = splits[count..]
+
+  require is_timeline(splits), 0 <= count <= splits.size, is_factor_of(found, splits, basis, time)
+
+  claim is_factor_of(found, newer, basis, time)
+    == (shares_at(older, time) == shares_on(older, basis))
+
+  shares_of_parts(splits, count, basis, time)
+  shares_are_positive(older, basis)
+  shares_are_positive(newer, basis)
+  equal_parts_cancel(
+    found.numerator * shares_on(newer, basis),
+    shares_on(older, basis),
+    found.denominator * shares_at(newer, time),
+    shares_at(older, time),
+  )
+}
+
+proof fn equal_parts_cancel(a: Int, a_times: Int, b: Int, b_times: Int) {
+  require a >= 1, a_times >= 1, a * a_times == b * b_times
+  claim (a == b) == (a_times == b_times)
+}
+
+// The first `count` splits are in effect from `start`, which has the factor `first`. Any later
+// factor is still right without them just when they're all in the basis, or `first` is 1.
+pub proof fn dropping_keeps_factor(
+  splits: [Split],
+  basis: Basis,
+  count: Int,
+  start: Time,
+  first: Factor,
+  time: Time,
+  found: Factor,
+) {
+  spec older = splits[..count]
+  spec newer = splits[count..]
+
+  require is_timeline(splits), is_after(splits, count, start), start <= time
+  require start == if count == 0 { Int.min_value() } else { splits[count - 1].effective }
+  require is_factor_of(first, splits, basis, start), is_factor_of(found, splits, basis, time)
+
+  claim is_factor_of(found, newer, basis, time) == (start <= basis.time() or first == Factor.one())
+
+  older_shares_cancel(found, splits, count, basis, time)
+  older_shares_cancel(first, splits, count, basis, start)
+  prove older.map(split => split.shares_at(time)) == older.map(split => split.shares_at(start))
+  if start <= basis.time() {
+    prove older.map(split => split.shares_at(time)) == older.map(split => split.shares_on(basis))
+  } else {
+    // With none of the newer splits between the basis and `start`, they'd give it the factor 1.
+    basis_has_factor_one(newer, basis, 0)
+    prove is_factor_of(Factor.one(), newer, basis, start)
+    factor_is_unique(Factor.one(), newer, basis, start)
+  }
 }
 
 proof fn in_turn_keeps_worth(splits: [Split], basis: Basis, time: Time, price: Int) {

@@ -160,7 +160,9 @@ pub fn list_others(periods: [Period], time: Time, edit out: [Split]) {
 // every later factor, so they can only go where they've multiplied out to 1.
 pub fn oldest_needed(periods: [Period], cutoff: Time, basis: Time) -> Size {
   require periods.size >= 1
-  claim result < periods.size
+  proved require is_ordered(periods)
+  claim find(periods, cutoff) <= result < periods.size and periods[result].can_be_oldest(basis)
+  claim every at in find(periods, cutoff)..result { not periods[at].can_be_oldest(basis) }
 
   for at in find(periods, cutoff)..periods.size - 1 {
     period = periods[at]
@@ -267,6 +269,11 @@ pub spec fn overflows(periods: [Period], split: Split, basis: Time) -> Bool {
   any time: Time {
     not has_product(factor_at(periods, time), split.effect(time, basis))
   }
+}
+
+// Whether the splits up to this period's own can go, as `dropping_keeps_factor` shows.
+pub spec fn Period.can_be_oldest(self, basis: Time) -> Bool {
+  @opening.effective <= basis or @multiplier.factor == Factor.one()
 }
 
 // Whether `piece` is what `compose_split` should write at this position.
@@ -382,5 +389,59 @@ pub proof fn composing_stays_exact(after: [Period], before: [Period], split: Spl
       factor_at(after, time),
       factor_at(before, time),
     )
+  }
+}
+
+// Without the splits up to a period's own, the factor at a later time is still right just when that
+// period can be the oldest.
+pub proof fn dropping_keeps_factor(periods: [Period], basis: Basis, at: Int, time: Time) {
+  spec splits = splits_of(periods)
+  spec start = periods[at].opening.effective
+
+  require periods.size <= Size.max_items(), is_ordered(periods), is_exact(periods, basis)
+  require 0 <= at < periods.size, start <= time <= Int.max_value()
+
+  claim holding.is_factor_of(factor_at(periods, time), splits[splits.size - at..], basis, time)
+    == periods[at].can_be_oldest(basis.time())
+
+  prove find(periods, start) == at
+  holding.dropping_keeps_factor(
+    splits,
+    basis,
+    splits.size - at,
+    start,
+    factor_at(periods, start),
+    time,
+    factor_at(periods, time),
+  )
+}
+
+pub proof fn trimming_stays_exact(after: [Period], before: [Period], basis: Basis) {
+  spec last = after.size - 1
+  spec start = before[last].opening.effective
+
+  require before.size <= Size.max_items(), is_ordered(before), is_exact(before, basis)
+  require 1 <= after.size <= before.size, before[last].can_be_oldest(basis.time())
+  require every at in 0..last { after[at] == before[at] }
+  require after[last] == Period { ..before[last], opening: all_time().opening }
+
+  claim is_ordered(after) and is_exact(after, basis)
+  claim splits_of(after) == splits_of(before)[before.size - after.size..]
+  claim every time: Time {
+    factor_at(after, time) == factor_at(before, max(time, start))
+  }
+
+  prove is_ordered(after)
+  prove splits_of(after) == splits_of(before)[before.size - after.size..]
+  prove every time: Time { find(after, time) == find(before, max(time, start)) }
+  prove every time: Time {
+    holding.is_factor_of(factor_at(after, time), splits_of(after), basis, time)
+  } by {
+    prove factor_at(after, time) == factor_at(before, max(time, start))
+    dropping_keeps_factor(before, basis, last, max(time, start))
+    if time < start {
+      holding.factor_lasts(factor_at(after, time), splits_of(after), basis, 0, start)
+      prove holding.is_after(splits_of(after), 0, time)
+    }
   }
 }

@@ -286,6 +286,38 @@ pub fn reload_restores<capacity>(
   }
 }
 
+// A handler that trims has nothing to rebuild: each price that it still has is adjusted as it was,
+// on any basis.
+pub fn trim_keeps_prices<capacity>(
+  edit path: PricePath<capacity>,
+  cutoff: Time,
+  time: Time,
+  price: Ticks,
+) {
+  claim if time >= cutoff {
+    adjusted(path, time, price) == adjusted(old path, time, price)
+  }
+
+  // On the latest basis, no old split is left to use up a place.
+  claim if path.basis is :latest {
+    every split in path.splits() { split.effective > cutoff }
+  }
+
+  spec before = path
+  _ = path.trim(cutoff)
+  prove if time >= cutoff { adjusted(path, time, price) == adjusted(before, time, price) } by {
+    prove path.factor_at(time) == before.factor_at(time)
+    factor.equal_values_round_alike(
+      path.factor_at(time),
+      price,
+      adjusted(path, time, price),
+      before.factor_at(time),
+      price,
+      adjusted(before, time, price),
+    )
+  }
+}
+
 // A generic function is only proved at the sizes that something calls it with. So this list is the
 // capacities at which `PricePath` and the laws above are proved, and README.md repeats it.
 pub fn proved_capacities(
@@ -323,6 +355,7 @@ fn use_everything<capacity>(
   for split in splits { path.add(split, bars) }
   saved = copy path
   _ = change_is_safe_to_follow(edit path, request, bars, quote.time, quote.bid)
+  trim_keeps_prices(edit path, quote.time, quote.time, quote.bid)
   reload_restores(edit path, saved, bars)
   _ = path.splits()
   _ = path.factor_at(quote.time)
