@@ -43,6 +43,11 @@ fn main() {
   ]
 
   report("reloaded", path.reload(nightly, raw_bars))
+
+  // Once the first bar has been deleted, the 3 for 1 split has no price left to adjust.
+  oldest = raw_bars[1]
+  dropped = path.trim(oldest.time)
+  Console.print("trimmed {dropped}: close {path.adjust_price(oldest.time, oldest.close)}")
 }
 
 fn report(change: Str, changed: Span?) {

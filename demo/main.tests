@@ -13,5 +13,6 @@ test "the demo's prices read continuously, its absurd split is refused, and it s
     "postponed: rebuild from 20260401 to 20260407",
     "canceled: rebuild from the start to 20260407",
     "reloaded: nothing to rebuild",
+    "trimmed 1: close 99500",
   ]
 }
