@@ -48,6 +48,27 @@ fn main() {
 }
 ```
 
+When you delete old prices, trim the splits that are older than those you still have. That frees their places, and their share of each factor's 64 bits:
+
+```stet
+import market/splitadjust { PricePath, Split }
+
+fn main() {
+  // A 3% stock dividend each year. There's no room in the factors for a tenth.
+  dividend = Split { effective: 10, new_shares: 103, old_shares: 100 }
+  var path = PricePath<16>(:latest)
+  for year in 1..=9 { path.add(Split { ..dividend, effective: year }, []) }
+
+  // The oldest price that's still kept is from year 5. Don't adjust an earlier one after this.
+  dropped = path.trim(5)
+  unchanged = path.adjust_price(5, 100_00)
+  path.add(dividend, [])
+  Console.print("{dropped} {unchanged} {path.adjust_price(5, 100_00)}")  // 5 8885 8626
+}
+```
+
+**After a trim, a price from before the cutoff is adjusted without the dropped splits.** It's out by their ratios, and you get no error, since the path doesn't remember the cutoff.
+
 demo/main.stet is a longer example. Build it with `stet build demo/main.stet -o tmp/demo`.
 
 | Call | What it does |
@@ -57,12 +78,15 @@ demo/main.stet is a longer example. Build it with `stet build demo/main.stet -o 
 | `withdraw(split, history)` | Removes the split with that time and ratio, so 6 for 2 withdraws 3 for 1. It's refused if the split is `:invalid`, `:not_held`, or a `:conflict` with the one at that time. |
 | `correct(split, replacement, history)` | Changes a split's time, its ratio or both in one step, even on a full path. `split` is checked as for `withdraw`. Then the replacement is refused if it's `:invalid`, or a `:conflict` with another split at its time. |
 | `reload(splits, history)` | Leaves the path with just these splits, given in any order, and skips repeats. It's refused for the first entry that's `:invalid`, is a `:conflict` with an earlier entry, or finds the path `:full`. |
+| `trim(cutoff)` | Drops the splits at or before the cutoff, apart from those that later prices need (see below), and returns how many it dropped. It's never refused. No price changes from the cutoff on, so there's nothing to rebuild. |
 | `adjust_quote(quote)`, `adjust_price(time, price)` | Adjusts a raw quote or price, or fails with `PriceOverflow`. |
 | `adjust_bars(bars, edit out)` | Adjusts raw bars, in any order, into a buffer of the same size. It stops with `BarOverflow { index }` at the first that doesn't fit. |
 | `factor_at(time)` | Returns the exact `Factor`, which has `numerator`, `denominator`, `compose`, `inverse` and `apply`. To adjust a volume, apply its inverse. |
 | `splits()` | Returns a new list of the splits, oldest first, to save them or to build a path on another basis. |
 
 - `withdraw`, `correct` and `reload` return a `Span { first, last }` of the first and last times whose factor changed, or none if none did. They're also refused if a factor or a bar of `history` would overflow under the splits that they would leave. NOTES.md says which split each refusal names.
+- A split after the basis is part of every later factor. So if the cutoff is after the basis, `trim` drops the splits up to the basis, and the next ones only as far as their ratios multiply to 1. It seldom frees anything on an `:original` path. This never arises on `:latest`.
+- A trimmed split is `:not_held`, and adding or reloading brings it back. So if your feed repeats old splits, leave out those that you've trimmed.
 - A time is an Int in any unit. A price at a split's `effective` time is already in the new shares, and a bar mustn't span a split.
 - A factor's terms are unsigned 64-bit integers, which is room for nine 3% stock dividends and not ten.
 - Prices are signed, and round half away from zero, even to 0. Choose ticks that are fine enough for the smallest adjusted price.
@@ -81,6 +105,7 @@ Ordinary prices take two multiplications and no division. bench/main.stet measur
 | 10 years of minute bars (982,800) | 7 to 9 ms |
 | Withdrawing, correcting or reloading, with 6 splits | 0.3 to 0.5 µs |
 | The same, with those minute bars as `history` | 7 to 10 ms |
+| Copying a path with 6 splits, and trimming it | 40 ns |
 
 A reload sorts its list by insertion, so one of many thousands of splits is much faster with the oldest first.
 
@@ -101,6 +126,11 @@ A reload sorts its list by insertion, so one of many thousands of splits is much
 - The span begins and ends with a time whose factor changed, and has every such time. No adjusted price outside it changes.
 - Reloading the splits of a path with the same basis and capacity restores them. That's refused only if a bar of `history` overflows on that path too.
 
+**Trimming**
+- No factor or adjusted price changes from the cutoff on, on any basis.
+- Only the oldest splits go, each is at or before the cutoff, and the result is their number. The other splits and the basis stay.
+- A split at or before the cutoff only stays if it's after the basis and the cutoff's factor isn't 1, so none does on `:latest`. Dropping more of the oldest, up to the cutoff, would change that factor.
+
 **Prices**
 - Each adjusted price of a quote or a bar is the nearest tick, with a half going away from zero. Adjusting fails just when that tick doesn't fit in 64 bits, and the failure has the price's time, or the index of the first such bar.
 - A price that's already on the basis is unchanged. For `:latest` that's from the last split on, for `:original` it's before the first, and for `:as_of` it's between the same splits as that time.
@@ -109,7 +139,7 @@ A reload sorts its list by insertion, so one of many thousands of splits is much
 - A bid that was at or below its ask stays so, and a bar's open and close stay between its low and high.
 
 **Running**
-- Adjusting a quote, a price or bars, and each of the four changes, never allocates or frees memory. The compiler checks that in this package's native build, and not for JavaScript. To have it checked in your own build, put `claim never allocates` and `claim never frees` on your handler, as test/importer.sh does.
+- Adjusting a quote, a price or bars, and each of the five changes, never allocates or frees memory. The compiler checks that in this package's native build, and not for JavaScript. To have it checked in your own build, put `claim never allocates` and `claim never frees` on your handler, as test/importer.sh does.
 - No call panics, given arguments of the right types and an `out` as long as `bars`. That size, and that a `Factor`'s terms aren't zero, are checked at run time where the caller hasn't proved them.
 - Changing a path and adjusting always come to an end.
 
@@ -118,4 +148,4 @@ The arithmetic and the work on periods are proved for any number of splits. `Pri
 
 The proofs take the claims of Stet's standard library as given. They can't tell whether your times are right, or whether a bar spans a split, and a change only protects the bars that you pass it.
 
-The words of the messages, and how a `Factor` or a `Split` prints, are only tested. So are the examples above. The tests also compare factors, refusals, spans and prices with a plain model in big integers, at capacities 4, 6 and 100.
+The words of the messages, and how a `Factor` or a `Split` prints, are only tested. So are the examples above. The tests also compare factors, refusals, spans, trims and prices with a plain model in big integers, at capacities 4, 6 and 100.

@@ -42,6 +42,11 @@ expect_example '' 0 '7 200 600' ''
 expect_example 's/effective: 3647/effective: 3633/' 0 '7 600 600' ''
 expect_example 's/correct(announced,/correct(postponed,/' 1 '' 'the path has no split at that time'
 
+# The trim makes room for the tenth dividend. With nothing trimmed, that's refused.
+use_example 3
+expect_example '' 0 '5 8885 8626' ''
+expect_example 's/trim(5)/trim(0)/' 1 '' 'a composed factor would overflow 64 bits'
+
 use_example 1
 expect_example '' 0 '10033 10000 10002' ''
 
@@ -96,6 +101,14 @@ pub fn nightly(edit path: PricePath<20>, entries: [Split], history: [Bar]) {
   claim if fails { identical(path, old path) }
 
   _ = path.reload(entries, history)
+}
+
+pub fn forget(edit path: PricePath<20>, cutoff: Int) {
+  claim never allocates
+  claim never frees
+  claim path.factor_at(cutoff) == (old path).factor_at(cutoff)
+
+  _ = path.trim(cutoff)
 }
 
 pub fn trade(path: PricePath<20>, time: Int, price: Int) -> Int {
