@@ -331,7 +331,6 @@ proof fn older_shares_cancel(found: Factor, splits: [Split], count: Int, basis: 
 
   shares_of_parts(splits, count, basis, time)
   shares_are_positive(older, basis)
-  shares_are_positive(newer, basis)
   equal_parts_cancel(
     found.numerator * shares_on(newer, basis),
     shares_on(older, basis),
@@ -373,7 +372,6 @@ pub proof fn dropping_keeps_factor(
   } else {
     // With none of the newer splits between the basis and `start`, they'd give it the factor 1.
     basis_has_factor_one(newer, basis, 0)
-    prove is_factor_of(Factor.one(), newer, basis, start)
     factor_is_unique(Factor.one(), newer, basis, start)
   }
 }

@@ -431,7 +431,6 @@ pub proof fn trimming_stays_exact(after: [Period], before: [Period], basis: Basi
     factor_at(after, time) == factor_at(before, max(time, start))
   }
 
-  prove is_ordered(after)
   prove splits_of(after) == splits_of(before)[before.size - after.size..]
   prove every time: Time { find(after, time) == find(before, max(time, start)) }
   prove every time: Time {
@@ -441,7 +440,6 @@ pub proof fn trimming_stays_exact(after: [Period], before: [Period], basis: Basi
     dropping_keeps_factor(before, basis, last, max(time, start))
     if time < start {
       holding.factor_lasts(factor_at(after, time), splits_of(after), basis, 0, start)
-      prove holding.is_after(splits_of(after), 0, time)
     }
   }
 }

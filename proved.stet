@@ -306,7 +306,6 @@ pub fn trim_keeps_prices<capacity>(
   spec before = path
   _ = path.trim(cutoff)
   prove if time >= cutoff { adjusted(path, time, price) == adjusted(before, time, price) } by {
-    prove path.factor_at(time) == before.factor_at(time)
     factor.equal_values_round_alike(
       path.factor_at(time),
       price,
