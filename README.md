@@ -123,28 +123,30 @@ A reload sorts its list by insertion, so one of many thousands of splits is much
 **Withdrawing, correcting and reloading**
 - A withdrawal removes just the split that matches, and a correction puts its replacement there instead. A reload leaves the first entry at each time, and nothing else. The basis stays, and every bar of `history` is in range afterward.
 - A refused change changes nothing. The refusal has the kind of change, and the reason and the split that NOTES.md gives. It's never a `:duplicate`, and an overflow is always one that the resulting splits would have. If there's no such reason, the change is accepted.
-- The span begins and ends with a time whose factor changed, and has every such time. No adjusted price outside it changes.
+- The span runs from the first time whose factor changed to the last. No adjusted price outside it changes.
 - Reloading the splits of a path with the same basis and capacity restores them. That's refused only if a bar of `history` overflows on that path too.
 
 **Trimming**
 - No factor or adjusted price changes from the cutoff on, on any basis.
-- Only the oldest splits go, each is at or before the cutoff, and the result is their number. The other splits and the basis stay.
-- A split at or before the cutoff only stays if it's after the basis and the cutoff's factor isn't 1, so none does on `:latest`. Dropping more of the oldest, up to the cutoff, would change that factor.
+- A trim drops splits from the oldest on, none of them after the cutoff, and returns how many. The other splits and the basis stay.
+- On `:latest`, it drops every split at or before the cutoff. On another basis, it drops as many of the oldest as it can without changing the cutoff's factor, and any that it has to keep are after the basis.
 
 **Prices**
 - Each adjusted price of a quote or a bar is the nearest tick, with a half going away from zero. Adjusting fails just when that tick doesn't fit in 64 bits, and the failure has the price's time, or the index of the first such bar.
 - A price that's already on the basis is unchanged. For `:latest` that's from the last split on, for `:original` it's before the first, and for `:as_of` it's between the same splits as that time.
-- A raw price that moves by just a split's ratio, as the split takes effect, is flat once it's adjusted.
+- A split makes no jump in adjusted prices. If a raw price goes from 300 to 100 at a 3 for 1 split, both adjust to the same price, and likewise for any ratio.
 - A path gives the same price as applying its splits one at a time, in any order in which no step has to round. So does composing a list of `Factor`s yourself, if nothing overflows on the way.
 - A bid that was at or below its ask stays so, and a bar's open and close stay between its low and high.
 
 **Running**
-- Adjusting a quote, a price or bars, and each of the five changes, never allocates or frees memory. The compiler checks that in this package's native build, and not for JavaScript. To have it checked in your own build, put `claim never allocates` and `claim never frees` on your handler, as test/importer.sh does.
+- Adjusting, adding, withdrawing, correcting, reloading and trimming never allocate or free memory. The compiler checks that in this package's native build, and not for JavaScript. To have it checked in your own build, put `claim never allocates` and `claim never frees` on your handler, as test/importer.sh does.
 - No call panics, given arguments of the right types and an `out` as long as `bars`. That size, and that a `Factor`'s terms aren't zero, are checked at run time where the caller hasn't proved them.
 - Changing a path and adjusting always come to an end.
 
 ### Where the proofs stop
-The arithmetic and the work on periods are proved for any number of splits. `PricePath`, which holds their buffer, is proved at capacities **0, 1, 2, 3, 4, 8, 16, 32, 64 and 128**, and so is all that's said above about a path. Any other capacity runs the same source. To prove a call at yours, put a claim on your own function that makes it, as test/importer.sh does at 20.
+What's said above about a path is proved at capacities **0, 1, 2, 3, 4, 8, 16, 32, 64 and 128**. Any other capacity runs the same source, and the arithmetic underneath is proved for any number of splits. To prove a call at yours, put a claim on your own function that makes it, as test/importer.sh does at 20.
+
+The proofs assume that there's enough stack. Every change but a trim builds a second copy of the path there, so at a huge capacity, such as a million, it can run out and panic.
 
 The proofs take the claims of Stet's standard library as given. They can't tell whether your times are right, or whether a bar spans a split, and a change only protects the bars that you pass it.
 
