@@ -2,20 +2,10 @@
 # Adds the package to a new project, and runs README.md's examples there. Then it proves a caller's
 # own claims at a capacity that proved.stet doesn't list. An importer's proof is stricter than the
 # package's own, so it can fail where `stet prove` passes here.
-set -eu
-
-package=$PWD
-work=$(mktemp -d)
-trap 'rm -rf "$work"' EXIT
-
-stet new "$work/importer" tool empty
-cd "$work/importer"
-stet add "$package" market/splitadjust
+. test/support/project.sh
 
 # Takes README.md's nth example as the one to run.
-use_example() {
-  awk -v n="$1" '/^```/ { inside = /stet/ && ++seen == n; next } inside' "$package/README.md" > "$work/example"
-}
+use_example() { readme_example "$1" > "$work/example"; }
 
 # Runs the example after a sed edit, and checks its exit code, its output and the reason that it logs.
 expect_example() {
@@ -33,8 +23,6 @@ expect_example() {
 # These make an edit that runs a statement before the example's split, or changes that split's ratio.
 earlier() { echo "s/^  var path = .*/&; $1/"; }
 ratio() { echo "s/new_shares: 3, old_shares: 1/new_shares: $1, old_shares: $2/"; }
-
-failed=0
 
 # The postponement rebuilds a week, and so does bringing the split forward. A refusal stops it.
 use_example 2

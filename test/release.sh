@@ -1,0 +1,15 @@
+#!/bin/sh
+# Releases programs that import the package, and checks what they print. A release rejects guards
+# that an ordinary build keeps, so it can fail where test/importer.sh's builds pass.
+. test/support/project.sh
+
+expect_example() {
+  readme_example "$1" > src/main.stet
+  expect_release "README.md's example $1" "$2"
+}
+
+expect_example 1 '10033 10000 10002'
+expect_example 2 '7 200 600'
+expect_example 3 '5 8885 8626'
+
+[ "$failed" = 0 ]
