@@ -193,10 +193,8 @@ pub fn PricePath.trim<capacity>(edit self, cutoff: Time) -> Size {
 // Writes a reload's splits to the start of `buffer`, with the oldest first, and returns how many
 // there are.
 fn collect(entries: [Split], edit buffer: [Split]) -> Size fails Refused {
-  claim if succeeds {
-    result <= buffer.size and buffer[..result] == timeline.of_entries(entries)
-  }
-
+  claim if succeeds { result <= buffer.size }
+  claim if succeeds { buffer[..result] == timeline.of_entries(entries) }
   claim if succeeds {
     is_loadable(entries, buffer.size) and timeline.is_timeline(buffer[..result])
   }

@@ -2,6 +2,9 @@
 //
 // A list of periods has the newest first, so that a live quote finds its own at once. It ends with
 // the period before every split.
+//
+// The bound on a position that's returned has a claim to itself. An importer's release proves the
+// path's indexes again, and can't use a bound that shares its claim with a harder fact.
 import ./factor { Factor, has_product }
 import ./holding { is_factor_after, is_inserted }
 import ./multiplier { Multiplier }
@@ -161,7 +164,8 @@ pub fn list_others(periods: [Period], time: Time, edit out: [Split]) {
 pub fn oldest_needed(periods: [Period], cutoff: Time, basis: Time) -> Size {
   require periods.size >= 1
   proved require is_ordered(periods)
-  claim find(periods, cutoff) <= result < periods.size and periods[result].can_be_oldest(basis)
+  claim result < periods.size
+  claim find(periods, cutoff) <= result and periods[result].can_be_oldest(basis)
   claim every at in find(periods, cutoff)..result { not periods[at].can_be_oldest(basis) }
 
   for at in find(periods, cutoff)..periods.size - 1 {
@@ -189,10 +193,8 @@ pub fn adjust_bars(periods: [Period], bars: [Bar], edit out: [Bar]) -> Size? {
   require periods.size >= 1, out.size == bars.size
   proved require is_ordered(periods)
   spec written = result else bars.size
-  claim if result is some(bad) {
-    bad < bars.size and bars[bad].overflows(factor_at(periods, bars[bad].time))
-  }
-
+  claim if result is some(bad) { bad < bars.size }
+  claim if result is some(bad) { bars[bad].overflows(factor_at(periods, bars[bad].time)) }
   claim every i in 0..written {
     out[i].is_adjusted(bars[i], factor_at(periods, bars[i].time))
   }
@@ -219,10 +221,8 @@ pub fn adjust_bars(periods: [Period], bars: [Bar], edit out: [Bar]) -> Size? {
 // Returns the index of the first bar that would overflow if it were adjusted.
 pub fn find_overflow(periods: [Period], bars: [Bar]) -> Size? {
   require periods.size >= 1
-  claim if result is some(bad) {
-    bad < bars.size and bars[bad].overflows(factor_at(periods, bars[bad].time))
-  }
-
+  claim if result is some(bad) { bad < bars.size }
+  claim if result is some(bad) { bars[bad].overflows(factor_at(periods, bars[bad].time)) }
   claim every i in 0..(result else bars.size) {
     not bars[i].overflows(factor_at(periods, bars[i].time))
   }
