@@ -1,9 +1,11 @@
 #!/bin/sh
 # Releases a program that makes every public call, at capacities that proved.stet lists and at some
-# that it doesn't, with claims of its own as README.md advises.
+# that it doesn't. It has claims of its own, as README.md advises, and it must not panic.
 . test/support/project.sh
 
 cat > src/main.stet <<'STET'
+must not panic
+
 import market/splitadjust { Bar, Factor, PricePath, Quote, Split }
 
 // Returns the adjusted close of each bar, after each kind of change.
@@ -52,6 +54,13 @@ for name in $(sed -nE 's/^pub (inline )?fn (PricePath|Factor)\.([a-z_]+).*/\3/p'
     failed=1
   fi
 done
+
+# The package's own proof may show that a guard never fails, but an importer can't count on that.
+stet check -v > "$work/guards"
+if grep '^deps/' "$work/guards"; then
+  echo "The package leaves those guards in an importer"
+  failed=1
+fi
 
 expect_release 'The program that makes every call' 'full [315] [315] [315] [315]'
 
