@@ -16,7 +16,7 @@ For now, trimming keeps such splits, as "Trimming" below says. So it seldom free
 8. A path's factors and prices depend only on its basis and the splits that it holds, however it came to hold them.
 9. No adjusted price changes outside the span that a withdrawal, a correction or a reload returns.
 10. Trimming changes no factor or adjusted price from the cutoff on.
-11. A program that imports the package can be released, whichever calls it makes.
+11. A program that imports the package can be released, whichever calls it makes, even if it declares that it must not panic. So the package leaves no guard in an importer, even one that its own claims would prove.
 
 ## Other rules
 **Limits**

@@ -39,7 +39,7 @@ pub fn PricePath.withdraw<capacity>(edit self, split: Split, history: [Bar]) -> 
 
   if @mismatch(split) is some(reason) { fail Refused { change: :withdraw, split, reason } }
 
-  var buffer = [split; capacity]
+  var buffer = [periods.all_time().opening; capacity]
   edit kept = buffer[..@split_count - 1]
   periods.list_others(@periods(), split.effective, edit kept)
   @replace_splits(kept, history) catch overflow {
@@ -98,7 +98,7 @@ pub fn PricePath.correct<capacity>(
     fail Refused { change: :correct, split: replacement, reason: :invalid }
   }
 
-  var buffer = [split; capacity]
+  var buffer = [periods.all_time().opening; capacity]
   edit others = buffer[..@split_count - 1]
   periods.list_others(@periods(), split.effective, edit others)
   if timeline.find(others, replacement.effective) is some(other) {
@@ -192,7 +192,7 @@ pub fn PricePath.trim<capacity>(edit self, cutoff: Time) -> Size {
 
 // Writes a reload's splits to the start of `buffer`, with the oldest first, and returns how many
 // there are.
-fn collect(entries: [Split], edit buffer: [Split]) -> Size fails Refused {
+fn collect(entries: [Split], edit buffer: [NonzeroSplit]) -> Size fails Refused {
   claim if succeeds { result <= buffer.size }
   claim if succeeds { buffer[..result] == timeline.of_entries(entries) }
   claim if succeeds {
@@ -239,7 +239,7 @@ fn PricePath.mismatch<capacity>(self, split: Split) -> Reason? {
 
 // Leaves the path with just these splits, which have the oldest first, unless something overflows.
 // It refuses as a reload does, so the other changes put their own names on its refusal.
-fn PricePath.replace_splits<capacity>(edit self, wanted: [Split], history: [Bar]) -> Span?
+fn PricePath.replace_splits<capacity>(edit self, wanted: [NonzeroSplit], history: [Bar]) -> Span?
     fails Refused {
   require wanted.size <= capacity
   proved require timeline.is_timeline(wanted)

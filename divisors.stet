@@ -3,11 +3,15 @@
 // This is here in place of `u64.gcd`, whose claims don't say that it divides anything.
 pub fn gcd(a: u64, b: u64) -> u64 {
   claim result == euclid(a, b).gcd
+  claim min(a, b) == 0 or 1 <= result <= min(a, b)
 
   var x = a, y = b
   while y != 0 {
     // Taking a remainder keeps the greatest common divisor.
     invariant euclid(x, y).gcd == euclid(a, b).gcd
+
+    // One of the two is always within that bound, and the last that isn't 0 is the answer.
+    invariant min(a, b) == 0 or 1 <= x and (x <= min(a, b) or 1 <= y <= min(a, b))
     decreases y
 
     (x, y) = (y, x % y)

@@ -9,11 +9,11 @@ import ./factor { Factor, has_product }
 import ./holding { is_factor_after, is_inserted }
 import ./multiplier { Multiplier }
 import ./prices { Bar }
-import ./split { Basis, Split, Time }
+import ./split { Basis, NonzeroSplit, Split, Time }
 import ./timeline { is_timeline }
 
 // A period lasts from the split that opens it until the next one.
-pub data Period { opening: Split, multiplier: Multiplier }
+pub data Period { opening: NonzeroSplit, multiplier: Multiplier }
 
 // Returns the only period of an instrument that has never split.
 pub fn all_time() -> Period {
@@ -27,6 +27,7 @@ pub fn all_time() -> Period {
 pub fn find(periods: [Period], time: Time) -> Size {
   require periods.size >= 1
   claim result < periods.size
+  claim result == 0 or time < periods[result - 1].opening.effective
   claim if is_ordered(periods) {
     periods[result].opening.effective <= time
       and every newer in 0..result { time < periods[newer].opening.effective }
@@ -87,7 +88,7 @@ pub fn compose_split(periods: [Period], split: Split, basis: Time, edit out: [Pe
 //
 // This works outward from the basis, so each product on the way is some period's own factor, and
 // nothing overflows that the answer doesn't need.
-pub fn compose_all(splits: [Split], basis: Basis, edit out: [Period]) -> Split? {
+pub fn compose_all(splits: [NonzeroSplit], basis: Basis, edit out: [Period]) -> Split? {
   require out.size == splits.size + 1
   proved require is_timeline(splits)
   claim if result is some(named) {
@@ -113,7 +114,11 @@ pub fn compose_all(splits: [Split], basis: Basis, edit out: [Period]) -> Split? 
 
     split = splits[at]
     proof holding.factor_steps_outward(splits, basis, at, factor)
-    factor = factor.compose(split.effect(split.effective - 1, basis.time())) else return split
+
+    // A split has the same effect at every time before it.
+    effect = split.effect(Int.min_value(), basis.time())
+    prove effect == split.effect(split.time_beyond(basis), basis.time())
+    factor = factor.compose(effect) else return split
     out[splits.size - at] = period_after(splits, at, factor)
   }
 
@@ -138,7 +143,7 @@ pub fn compose_all(splits: [Split], basis: Basis, edit out: [Period]) -> Split? 
 }
 
 // Returns the period that follows the first `count` splits.
-fn period_after(splits: [Split], count: Size, factor: Factor) -> Period {
+fn period_after(splits: [NonzeroSplit], count: Size, factor: Factor) -> Period {
   require count <= splits.size
 
   opening = if count == 0 { all_time().opening } else { splits[count - 1] }
@@ -146,7 +151,7 @@ fn period_after(splits: [Split], count: Size, factor: Factor) -> Period {
 }
 
 // Writes to `out` every split but the one at this time, with the oldest first.
-pub fn list_others(periods: [Period], time: Time, edit out: [Split]) {
+pub fn list_others(periods: [Period], time: Time, edit out: [NonzeroSplit]) {
   require out.size == periods.size - 2
   proved require is_ordered(periods), timeline.has_time(splits_of(periods), time)
   claim out == timeline.without_time(splits_of(periods), time)
@@ -183,9 +188,9 @@ pub fn nearest_split(periods: [Period], time: Time, basis: Time) -> Split {
   claim timeline.is_nearest(result, splits_of(periods), time, basis)
 
   at = find(periods, time)
-  prove splits_of(periods)[periods.size - 2 - if time < basis { at - 1 } else { at }]
-    == periods[if time < basis { at - 1 } else { at }].opening
-  periods[if time < basis { at - 1 } else { at }].opening
+  nearest = if at > find(periods, basis) { at - 1 } else { at }
+  prove splits_of(periods)[periods.size - 2 - nearest] == periods[nearest].opening
+  periods[nearest].opening
 }
 
 // Adjusts bars into `out`. Stops at the first that would overflow, and returns its index.

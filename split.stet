@@ -14,6 +14,9 @@ pub Split is Shown {
   fn text(self) -> Text { "{@new_shares} for {@old_shares} at time {@effective}" }
 }
 
+// A split with shares on both sides, so that its ratio makes a factor. A path holds no other kind.
+pub type NonzeroSplit = Split where it.new_shares >= 1 and it.old_shares >= 1
+
 // The shares that adjusted prices are for.
 pub type Basis =
   | original  // Those before every split, so old prices stay as they are and new ones are adjusted.
@@ -48,7 +51,7 @@ internal fn Split.has_ratio_of(self, other: Split) -> Bool {
 
 // Returns what this split multiplies a price at `time` by, to restate it in the shares at `basis`.
 internal fn Split.effect(self, time: Time, basis: Time) -> Factor {
-  require @is_valid()
+  require @new_shares >= 1, @old_shares >= 1
 
   // A holding is worth the same at the adjusted price, in the shares that it is at the basis.
   claim result.numerator * @shares_at(basis) == result.denominator * @shares_at(time)

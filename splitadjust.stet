@@ -14,7 +14,7 @@ import ./holding
 import ./periods { Period }
 import ./prices
 import ./span
-import ./split as splits
+import ./split as splits { NonzeroSplit }
 import ./timeline
 
 pub type Bar = prices.Bar

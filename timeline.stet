@@ -1,5 +1,5 @@
 // Lists of splits that have the oldest first, in a buffer that the caller owns.
-import ./split { Split, Time }
+import ./split { NonzeroSplit, Split, Time }
 
 // Returns the split at this time, if there is one.
 pub fn find(splits: [Split], time: Time) -> Split? {
@@ -15,7 +15,7 @@ pub fn find(splits: [Split], time: Time) -> Split? {
 }
 
 // Puts a split in its place. The last item of `splits` is spare, and is written over.
-pub fn insert(edit splits: [Split], split: Split) {
+pub fn insert(edit splits: [NonzeroSplit], split: NonzeroSplit) {
   spec before = (old splits)[..splits.size - 1]
 
   require splits.size >= 1
@@ -30,6 +30,7 @@ pub fn insert(edit splits: [Split], split: Split) {
 
 fn count_before(splits: [Split], time: Time) -> Size {
   proved require is_timeline(splits)
+  claim result <= splits.size
   claim result == place_of(splits, time)
 
   splits.partition_point(split => split.effective < time)
