@@ -1,3 +1,5 @@
+import bytes { Bytes }
+import json { Json }
 import ./model { exact }
 
 fn split(new_shares: u64, old_shares: u64, effective: Time) -> Split {
@@ -1068,5 +1070,47 @@ test "any run of changes agrees with the model" (
       expect model.factor_at(after, basis, time).lowest_terms()
         == (u64(factor.numerator), u64(factor.denominator))
     }
+  }
+}
+
+data Saved is Json, Bytes { basis: Basis, splits: List<Split> }
+
+// Saves a path in each format, reads it back, and reloads it into a new one.
+fn saved_and_restored<capacity>(path: PricePath<capacity>) -> PricePath<capacity> {
+  saved = Saved { basis: path.basis, splits: path.splits() }
+  read_back = each(
+    json.try_decode<Saved>(json.encode(saved)),
+    bytes.try_decode<Saved>(bytes.encode(saved)),
+  ) else panic("what was saved can't be read")
+
+  var restored = PricePath<capacity>(read_back.basis)
+  _ = restored.reload(read_back.splits, [])
+  restored
+}
+
+test "a saved path is restored with its basis, and its splits as they were given" {
+  given = [split(2, 1, 10), split(6, 2, 20), split(1, 10, 30)]
+  path = saved_and_restored(path_of<16>(given, :as_of(25)))
+  expect path.splits() == given and path.basis == :as_of(25)
+  expect [5, 12, 25, 30].map(time => path.adjust_price(time, 100)) == [17, 33, 100, 10]
+  expect json.encode(path.splits()[1]) == `{"effective":20,"new_shares":6,"old_shares":2}`
+  expect "{path.splits()[1]}" == "6 for 2 at time 20"
+}
+
+test "saving keeps all 64 bits of a split's numbers" {
+  given = [split(2, 1, least + 1), split(u64.max_value(), u64.max_value(), greatest)]
+  path = saved_and_restored(path_of<16>(given))
+  expect path.splits() == given
+  expect path.adjust_price(least, 600) == 300 and path.adjust_price(0, 600) == 600
+}
+
+test "an invalid split can be read and is then refused, and negative shares can't be read" {
+  text = `{"basis":"latest","splits":[{"effective":10,"new_shares":0,"old_shares":1}]}`
+  saved = json.decode<Saved>(text)
+  expect refusal_of(path_of<16>([]), :reload(saved.splits))
+    == refused(:reload, split(0, 1, 10), :invalid)
+  expect json.decode<Saved>(text.replace(":0,", ":-1,")) fails json.Error {
+    path: "splits[0].new_shares",
+    ..,
   }
 }
