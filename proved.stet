@@ -1,4 +1,6 @@
 // Laws about several calls. This file is only here for its proofs, and users can't import it.
+import bytes { Bytes }
+import json { Json }
 import ./factor { Factor, Ticks }
 import ./holding
 import ./span
@@ -284,6 +286,16 @@ pub fn reload_restores<capacity>(
   prove every bar in history { not bar.overflows(saved.factor_at(bar.time)) } by {
     same_splits_give_same_prices(path, saved, bar.time, 0)
   }
+}
+
+// This stands for the record that a caller saves a path in.
+pub data Saved is Json, Bytes { basis: Basis, splits: List<Split> }
+
+// Neither format loses or alters a basis or a split, valid or not. So `reload_restores` holds for
+// what's read back too.
+pub proof fn saving_loses_nothing(saved: Saved) {
+  claim json.try_decode<Saved>(json.encode(saved)) == saved
+  claim bytes.try_decode<Saved>(bytes.encode(saved)) == saved
 }
 
 // A handler that trims has nothing to rebuild: each price that it still has is adjusted as it was,

@@ -1114,3 +1114,13 @@ test "an invalid split can be read and is then refused, and negative shares can'
     ..,
   }
 }
+
+test "any path is the same once it's been saved and restored, trimmed or not" (
+  basis: Basis,
+  actions: List<Action>,
+  cutoff: Day?,
+) {
+  var path = path_after(basis, actions)
+  if cutoff is some(day) { _ = path.trim(day) }
+  expect saved_and_restored(path) == path
+}
