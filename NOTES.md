@@ -17,6 +17,7 @@ For now, trimming keeps such splits, as "Trimming" below says. So it seldom free
 9. No adjusted price changes outside the span that a withdrawal, a correction or a reload returns.
 10. Trimming changes no factor or adjusted price from the cutoff on.
 11. A program that imports the package can be released, whichever calls it makes, even if it declares that it must not panic. So the package leaves no guard in an importer, even one that its own claims would prove.
+12. Saving a path's basis and splits, as JSON or as bytes, and restoring them gives the same splits and prices.
 
 ## Other rules
 **Limits**

@@ -1,4 +1,6 @@
 // A split, and what it does to prices.
+import bytes { Bytes }
+import json { Json }
 import u128
 import ./factor { Factor }
 
@@ -9,6 +11,9 @@ pub type Time = Int
 // new shares and 1 old share. Any numbers are allowed here, so that a feed's bad data gets a
 // refusal and not a panic.
 pub data Split { effective: Time, new_shares: u64, old_shares: u64 }
+
+// A split is saved as its three numbers, and not as its text.
+pub Split is Json, Bytes
 
 pub Split is Shown {
   fn text(self) -> Text { "{@new_shares} for {@old_shares} at time {@effective}" }
