@@ -69,6 +69,32 @@ fn main() {
 
 **After a trim, a price from before the cutoff is adjusted without the dropped splits.** It's out by their ratios, and you get no error, since the path doesn't remember the cutoff.
 
+To save a path, put its basis and its splits in a record of your own. To restore it, reload them:
+
+```stet
+import json { Json }
+import market/splitadjust { Basis, PricePath, Split }
+
+// Keep the basis too, since the same splits give other prices on another basis.
+data Saved is Json { basis: Basis, splits: List<Split> }
+
+fn main() {
+  var path = PricePath<16>(:as_of(25))
+  path.add(Split { effective: 20, new_shares: 6, old_shares: 2 }, [])
+
+  // {"basis":{"as_of":25},"splits":[{"effective":20,"new_shares":6,"old_shares":2}]}
+  text = json.encode(Saved { basis: path.basis, splits: path.splits() })
+
+  // Reading fails if the text is damaged. An invalid split is read, and the reload refuses it.
+  saved = json.decode<Saved>(text)
+  var restored = PricePath<16>(saved.basis)
+  _ = restored.reload(saved.splits, [])
+  Console.print("{restored.splits()} {restored.adjust_price(12, 100)}")  // [6 for 2 at time 20] 33
+}
+```
+
+Stet's binary format works too. Import `bytes { Bytes }`, write `Saved is Bytes`, and run `stet accept` before you release. Both formats keep all 64 bits of each number, though some other JSON readers round those above 2^53.
+
 demo/main.stet is a longer example. Build it with `stet build demo/main.stet -o tmp/demo`.
 
 | Call | What it does |
@@ -91,7 +117,6 @@ demo/main.stet is a longer example. Build it with `stet build demo/main.stet -o 
 - A factor's terms are unsigned 64-bit integers, which is room for nine 3% stock dividends and not ten.
 - Prices are signed, and round half away from zero, even to 0. Choose ticks that are fine enough for the smallest adjusted price.
 - A path doesn't remember a refusal, and goes on adjusting with the splits that it had. So after any but a `:duplicate`, which only `add` gives, stop using that instrument's prices until you've dealt with it.
-- To restore a path, `reload` its saved `splits()` into one on the same basis.
 - Keep your raw prices, and adjust from those after each change, so that nothing is rounded twice.
 
 ## Speed
@@ -125,6 +150,9 @@ A reload sorts its list by insertion, so one of many thousands of splits is much
 - A refused change changes nothing. The refusal has the kind of change, and the reason and the split that NOTES.md gives. It's never a `:duplicate`, and an overflow is always one that the resulting splits would have. If there's no such reason, the change is accepted.
 - The span runs from the first time whose factor changed to the last. No adjusted price outside it changes.
 - Reloading the splits of a path with the same basis and capacity restores them. That's refused only if a bar of `history` overflows on that path too.
+
+**Saving**
+- A record of a basis and a list of splits reads back just as it was written, in JSON and in the binary format.
 
 **Trimming**
 - No factor or adjusted price changes from the cutoff on, on any basis.

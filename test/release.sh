@@ -12,6 +12,7 @@ expect_example() {
 expect_example 1 '' '10033 10000 10002'
 expect_example 2 '' '7 200 600'
 expect_example 3 '' '5 8885 8626'
+expect_example 4 '' '[6 for 2 at time 20] 33'
 expect_example 1 'must not panic' '10033 10000 10002'
 expect_example 3 'must not panic' '5 8885 8626'
 
