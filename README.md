@@ -69,6 +69,8 @@ fn main() {
 
 **After a trim, a price from before the cutoff is adjusted without the dropped splits.** It's out by their ratios, and you get no error, since the path doesn't remember the cutoff.
 
+**A trimmed path's `splits()` is only good for its own basis, for `:latest`, and for `:as_of` a time at or after the cutoff.** On `:original` or an earlier `:as_of`, prices after the cutoff can be out by the dropped ratios too, again with no error. To build a path on one of those, keep the list from before the trim.
+
 To save a path, put its basis and its splits in a record of your own. To restore it, reload them:
 
 ```stet
@@ -108,7 +110,7 @@ demo/main.stet is a longer example. Build it with `stet build demo/main.stet -o 
 | `adjust_quote(quote)`, `adjust_price(time, price)` | Adjusts a raw quote or price, or fails with `PriceOverflow`. |
 | `adjust_bars(bars, edit out)` | Adjusts raw bars, in any order, into a buffer of the same size. It stops with `BarOverflow { index }` at the first that doesn't fit. |
 | `factor_at(time)` | Returns the exact `Factor`, which has `numerator`, `denominator`, `compose`, `inverse` and `apply`. To adjust a volume, apply its inverse. |
-| `splits()` | Returns a new list of the splits, oldest first, to save them or to build a path on another basis. |
+| `splits()` | Returns a new list of the splits, oldest first, to save them or to build a path on another basis. After a trim, it's only good for some bases (see above). |
 
 - `withdraw`, `correct` and `reload` return a `Span { first, last }` of the first and last times whose factor changed, or none if none did. They're also refused if a factor or a bar of `history` would overflow under the splits that they would leave. NOTES.md says which split each refusal names.
 - A split after the basis is part of every later factor. So if the cutoff is after the basis, `trim` drops the splits up to the basis, and the next ones only as far as their ratios multiply to 1. It seldom frees anything on an `:original` path. This never arises on `:latest`.
@@ -178,4 +180,4 @@ The proofs assume that there's enough stack. Every change but a trim builds a se
 
 The proofs take the claims of Stet's standard library as given. They can't tell whether your times are right, or whether a bar spans a split, and a change only protects the bars that you pass it.
 
-The words of the messages, and how a `Factor` or a `Split` prints, are only tested. So are the examples above. The tests also compare factors, refusals, spans, trims and prices with a plain model in big integers, at capacities 4, 6 and 100.
+The words of the messages, and how a `Factor` or a `Split` prints, are only tested. So are the examples above, a split's form in JSON, and which other bases a trimmed list is good for. The tests also compare factors, refusals, spans, trims and prices with a plain model in big integers, at capacities 4, 6 and 100.

@@ -106,6 +106,8 @@ pub fn PricePath.factor_at<capacity>(self, time: Time) -> Factor {
 }
 
 // Returns a new list of the splits as they were given, with the oldest first.
+//
+// After a trim, it's only good for this path's basis, `:latest`, or `:as_of` the cutoff or later.
 pub fn PricePath.splits<capacity>(self) -> List<Split> {
   claim result == periods.splits_of(@periods()) and result.size == @split_count
   claim every i in 1..result.size { result[i - 1].effective < result[i].effective }

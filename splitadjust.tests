@@ -1028,6 +1028,46 @@ test "trimming agrees with the model on every short run of splits that can cance
   }
 }
 
+test "a trimmed list gives other prices on a basis that's before a dropped split" {
+  both = [split(2, 1, 10), split(3, 1, 20)]
+  var path = path_of<16>(both)
+  expect path.trim(15) == 1
+  (basis, with_both, trimmed_price) = each(
+    (Basis.latest, 600, 600),
+    (Basis.as_of(15), 1800, 1800),
+    (Basis.as_of(9), 3600, 1800),
+    (Basis.original, 3600, 1800),
+  )
+
+  var rebased = PricePath<16>(basis)
+  _ = rebased.reload(path.splits(), [])
+  expect path_of<16>(both, basis).adjust_price(25, 600) == with_both
+  expect rebased.adjust_price(25, 600) == trimmed_price
+}
+
+test "a trimmed list is as good as the whole one from the cutoff on, on the bases in README.md" (
+  then: Day,
+  given: FewSplits,
+  cutoff: Day,
+  delay: Day,
+) {
+  var path = PricePath<6>(each(Basis.original, Basis.latest, Basis.as_of(then)))
+  for (new_shares, old_shares, day) in given {
+    _ = try_add(edit path, split(new_shares, old_shares, day))
+  }
+
+  whole = path.splits()
+  _ = path.trim(cutoff)
+  basis = each(path.basis, Basis.latest, Basis.as_of(cutoff + delay))
+  var rebased = PricePath<6>(basis)
+  _ = rebased.reload(path.splits(), [])
+  for time in cutoff..=8 {
+    factor = rebased.factor_at(time)
+    expect model.factor_at(whole, basis, time).lowest_terms()
+      == (u64(factor.numerator), u64(factor.denominator))
+  }
+}
+
 test "any run of changes agrees with the model" (
   any_basis: Basis,
   then: Day,
