@@ -122,17 +122,23 @@ demo/main.stet is a longer example. Build it with `stet build demo/main.stet -o 
 - Keep your raw prices, and adjust from those after each change, so that nothing is rounded twice.
 
 ## Speed
-Ordinary prices take two multiplications and no division. bench/main.stet measured these on one core of a shared 2.7 GHz Xeon, whose speed varied between runs:
+A raw price from 0 up to a limit takes two multiplications and no division. The limit is about 2^62 divided by its factor's denominator, or by the factor itself if that's greater. **A price above the limit, or any negative price, takes a division, and is about 3 to 8 times slower.** The answer is just as exact.
 
-| Work | Time |
-|-|-|
-| A quote, for one instrument | 3 to 6 ns |
-| A quote, for any of 10,000 instruments | 10 to 18 ns |
-| 30 years of daily bars (7,560) | 20 to 50 µs |
-| 10 years of minute bars (982,800) | 7 to 9 ms |
-| Withdrawing, correcting or reloading, with 6 splits | 0.3 to 0.5 µs |
-| The same, with those minute bars as `history` | 7 to 10 ms |
-| Copying a path with 6 splits, and trimming it | 40 ns |
+Splits such as 3 for 1 leave the limit far above any real price, but each stock dividend cuts it. On `:latest`, it's 3,862,214 ticks behind six 3% dividends, 37,497 behind seven and 364 behind eight.
+
+bench/main.stet measured these on one core of a shared 2.7 GHz Xeon, whose speed varied between runs:
+
+| Work | Time | If every price takes a division |
+|-|-|-|
+| A quote, for one instrument | 3 to 6 ns | about 17 ns |
+| A quote, for any of 10,000 instruments | 10 to 18 ns | |
+| 30 years of daily bars (7,560) | 20 to 50 µs | about 220 µs |
+| 10 years of minute bars (982,800) | 7 to 9 ms | about 30 ms |
+| Withdrawing, correcting or reloading, with 6 splits | 0.3 to 0.5 µs | |
+| The same, with those minute bars as `history` | 7 to 10 ms | |
+| Copying a path with 6 splits, and trimming it | 40 ns | |
+
+A change adjusts each bar of `history` to check it, so division slows that too.
 
 A reload sorts its list by insertion, so one of many thousands of splits is much faster with the oldest first.
 

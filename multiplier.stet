@@ -1,4 +1,4 @@
-// A factor that's been prepared so that ordinary prices need no division.
+// A factor that's been prepared so that prices from 0 up to a limit need no division.
 import u128
 import ./factor { Factor, Ticks }
 

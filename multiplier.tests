@@ -31,3 +31,15 @@ test "every remainder rounds correctly, at both ends of the fast range" {
     }
   }
 }
+
+test "the prices that need no division are those that README.md gives" {
+  (dividends, limit) = each((6, 3_862_214), (7, 37_497), (8, 364))
+  var factor = Factor.one()
+  for _ in 0..dividends {
+    factor = factor.compose(Factor(100, 103)) else panic("nine of them fit")
+  }
+
+  multiplier = Multiplier(factor)
+  expect multiplier.is_fast(0) and multiplier.is_fast(limit)
+  expect not multiplier.is_fast(-1) and not multiplier.is_fast(limit + 1)
+}

@@ -27,6 +27,16 @@ fn sample_bars(count: Size) -> List<Bar> {
   })
 }
 
+// Nine 3% stock dividends that are still to come, so that every sample price needs a division.
+fn dividend_path() -> PricePath<16> {
+  var path = PricePath<16>(:latest)
+  for year in 1..=9 {
+    path.add(Split { effective: 2 * minutes + year, new_shares: 103, old_shares: 100 }, [])
+  }
+
+  path
+}
+
 fn rebuild(path: PricePath<16>, bars: [Bar], edit out: [Bar]) {
   path.adjust_bars(bars, edit out) catch e { panic("{e}") }
 }
@@ -47,6 +57,7 @@ fn change_and_restore(edit path: PricePath<16>, saved: [Split], history: [Bar]) 
 
 fn main() {
   path = sample_path()
+  dividing = dividend_path()
   market = List.filled(instrument_count, path)
   var rng = random.new(2)
   feed = List.filled_by(100_000, i => {
@@ -87,6 +98,19 @@ fn main() {
 
     bench.time("30 years of daily bars", daily, bars => rebuild(path, bars, edit daily_out))
     bench.time("10 years of minute bars", by_minute, bars => rebuild(path, bars, edit minute_out))
+    bench.time("quotes, with division", quotes, batch => {
+      for i, (_, quote) in batch {
+        adjusted[i] = dividing.adjust_quote(quote) catch e { panic("{e}") }
+      }
+    })
+
+    bench.time("daily bars, with division", daily, bars => rebuild(dividing, bars, edit daily_out))
+    bench.time(
+      "minute bars, with division",
+      by_minute,
+      bars => rebuild(dividing, bars, edit minute_out),
+    )
+
     bench.time("3 changes", saved, splits => change_and_restore(edit changing, splits, []))
     bench.time(
       "3 changes, with minute bars",
