@@ -1,9 +1,7 @@
 # Notes
 
 ## Open questions
-**Should trimming be able to drop a split that's after the basis?** The ticket says that it drops every split at or before the cutoff, and that no price from the cutoff on changes. By rules 1 and 8, both can't be so if the basis is before the cutoff. An `:original` path with 2 for 1 at time 10 adjusts 600 at time 15 to 1,200, and without that split it gives 600.
-
-For now, trimming keeps such splits, as "Trimming" below says. So it seldom frees anything on an `:original` path. To drop them and keep its prices, a path would have to carry their product in a factor that `splits()` doesn't list. That would break rules 1 and 8 and restoring by `reload`, and wouldn't free the factors' 64 bits. Moving the basis would free them, but would change prices.
+None.
 
 ## Rules that must always hold
 1. Every factor is the exact product of its splits, in lowest terms.
