@@ -104,9 +104,11 @@ pub proof fn products_are_coprime(a: Int, b: Int, c: Int, d: Int) {
   require are_coprime(a, c), are_coprime(a, d), are_coprime(b, c), are_coprime(b, d)
   claim are_coprime(a * b, c * d)
 
-  // a * b is coprime to c and to d, and so to their product.
+  // a * b is coprime to c and to d.
   product_is_coprime(a, b, c)
   product_is_coprime(a, b, d)
+
+  // So it's coprime to their product.
   product_is_coprime(c, d, a * b)
 }
 

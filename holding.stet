@@ -224,6 +224,7 @@ pub proof fn basis_has_factor_one(splits: [Split], basis: Basis, count: Int) {
   require is_timeline(splits), is_after(splits, count, basis.time())
   claim is_factor_after(Factor.one(), splits, basis, count)
 
+  // At the basis's own time, the holding is the one on the basis.
   prove splits.map(split => split.shares_at(basis.time()))
     == splits.map(split => split.shares_on(basis))
 

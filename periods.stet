@@ -307,6 +307,7 @@ proof fn periods_after_are_exact(periods: [Period], splits: [Split], basis: Basi
 
   claim is_ordered(periods) and splits_of(periods) == splits and is_exact(periods, basis)
 
+  // A time's period follows just the splits that are in effect then.
   prove every time: Time {
     holding.is_factor_of(factor_at(periods, time), splits, basis, time)
   } by {
@@ -409,7 +410,6 @@ pub proof fn dropping_keeps_factor(periods: [Period], basis: Basis, at: Int, tim
   claim holding.is_factor_of(factor_at(periods, time), splits[splits.size - at..], basis, time)
     == periods[at].can_be_oldest(basis.time())
 
-  prove find(periods, start) == at
   holding.dropping_keeps_factor(
     splits,
     basis,

@@ -29,6 +29,8 @@ pub fn of_change(before: [Period], after: [Period]) -> Span? {
     was = before[was_at]
     now = after[now_at]
     first = max(was.opening.effective, now.opening.effective)
+
+    // The whole stretch is in these two periods, so one comparison does for all of it.
     prove every time: Time {
       if first <= time <= last {
         periods.find(before, time) == was_at and periods.find(after, time) == now_at
