@@ -119,6 +119,7 @@ demo/main.stet is a longer example. Build it with `stet build demo/main.stet -o 
 - A factor's terms are unsigned 64-bit integers, which is room for nine 3% stock dividends and not ten.
 - Prices are signed, and round half away from zero, even to 0. Choose ticks that are fine enough for the smallest adjusted price.
 - A path doesn't remember a refusal, and goes on adjusting with the splits that it had. So after any but a `:duplicate`, which only `add` gives, stop using that instrument's prices until you've dealt with it.
+- Your program can say `must not panic`, and make any of these calls. It then has to prove its own code, such as the second example's slices, and that `out` is as long as `bars`.
 - Keep your raw prices, and adjust from those after each change, so that nothing is rounded twice.
 
 ## Speed
@@ -182,8 +183,8 @@ A reload sorts its list by insertion, so one of many thousands of splits is much
 ### Where the proofs stop
 What's said above about a path is proved at capacities **0, 1, 2, 3, 4, 8, 16, 32, 64 and 128**. Any other capacity runs the same source, and the arithmetic underneath is proved for any number of splits. To prove a call at yours, put a claim on your own function that makes it, as test/importer.sh does at 20.
 
-The proofs assume that there's enough stack. Every change but a trim builds a second copy of the path there, so at a huge capacity, such as a million, it can run out and panic.
+The proofs assume that there's enough stack. Every change but a trim builds a second copy of the path there, so at a huge capacity, such as 400,000, it can run out and panic. At a million, a release refuses a function that holds one, as too large for the stack.
 
 The proofs take the claims of Stet's standard library as given. They can't tell whether your times are right, or whether a bar spans a split, and a change only protects the bars that you pass it.
 
-The words of the messages, and how a `Factor` or a `Split` prints, are only tested. So are the examples above, a split's form in JSON, and which other bases a trimmed list is good for. The tests also compare factors, refusals, spans, trims and prices with a plain model in big integers, at capacities 4, 6 and 100.
+The words of the messages, and how a `Factor` or a `Split` prints, are only tested. So are the examples above, a split's form in JSON, and which other bases a trimmed list is good for. That an importer can be released is tested too, with every call and `must not panic`, at capacities 0, 1, 5, 16 and 1,000. The tests also compare factors, refusals, spans, trims and prices with a plain model in big integers, at capacities 4, 6 and 100.

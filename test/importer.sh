@@ -1,7 +1,7 @@
 #!/bin/sh
 # Adds the package to a new project, and runs README.md's examples there. Then it proves a caller's
-# own claims at a capacity that proved.stet doesn't list. An importer's proof is stricter than the
-# package's own, so it can fail where `stet prove` passes here.
+# own claims at a capacity that proved.stet doesn't list, and releases them. An importer's proof is
+# stricter than the package's own, so it can fail where `stet prove` passes here.
 . test/support/project.sh
 
 # Takes README.md's nth example as the one to run.
@@ -125,3 +125,6 @@ pub fn rebuild(path: PricePath<20>, bars: [Bar], edit out: [Bar]) {
 STET
 
 stet prove
+expect_release "The example with a caller's claims" '10033 10000 10002'
+
+[ "$failed" = 0 ]
