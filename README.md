@@ -14,7 +14,7 @@ fn main() {
   path.add(Split { effective: 5, new_shares: 3, old_shares: 1 }, raw) catch refused {
     // Without the split, prices would be out by its ratio. So only a repeat is safe to ignore.
     if refused.reason is not :duplicate { fail refused }
-    Log.line("{refused}")  // This says which split it was, and why.
+    Log.line("{refused}")  // This gives the kind of change, the split and the reason.
   }
 
   var adjusted = copy raw
@@ -103,20 +103,21 @@ demo/main.stet is a longer example. Build it with `stet build demo/main.stet -o 
 |-|-|
 | `PricePath<n>(basis)` | Makes a path with room for n splits, at 64 bytes each, in the value itself. Prices come out in the `:original` shares, the `:latest`, or those `:as_of(time)`. |
 | `add(split, history)` | Composes a split onto the path, in any order of time. It fails with `Refused { split, reason, change }` if a factor or a bar of `history` would overflow, the path is full or has a split at that time, or the split is invalid. Pass `[]` if you keep no bars. |
-| `withdraw(split, history)` | Removes the split with that time and ratio, so 6 for 2 withdraws 3 for 1. It's refused if the split is `:invalid`, `:not_held`, or a `:conflict` with the one at that time. |
+| `withdraw(split, history)` | Removes the split with that time and ratio, so 6 for 2 withdraws 3 for 1, and frees its place. It's refused if the split is `:invalid`, `:not_held`, or a `:conflict` with the one at that time. |
 | `correct(split, replacement, history)` | Changes a split's time, its ratio or both in one step, even on a full path. `split` is checked as for `withdraw`. Then the replacement is refused if it's `:invalid`, or a `:conflict` with another split at its time. |
-| `reload(splits, history)` | Leaves the path with just these splits, given in any order, and skips repeats. It's refused for the first entry that's `:invalid`, is a `:conflict` with an earlier entry, or finds the path `:full`. |
+| `reload(splits, history)` | Leaves the path with just these splits, given in any order, and skips repeats, which take no room. It's refused for the first entry that's `:invalid`, is a `:conflict` with an earlier entry, or finds the path `:full`. |
 | `trim(cutoff)` | Drops the splits at or before the cutoff, apart from those that later prices need (see below), and returns how many it dropped. It's never refused. No price changes from the cutoff on, so there's nothing to rebuild. |
 | `adjust_quote(quote)`, `adjust_price(time, price)` | Adjusts a raw quote or price, or fails with `PriceOverflow`. |
 | `adjust_bars(bars, edit out)` | Adjusts raw bars, in any order, into a buffer of the same size. It stops with `BarOverflow { index }` at the first that doesn't fit. |
 | `factor_at(time)` | Returns the exact `Factor`, which has `numerator`, `denominator`, `compose`, `inverse` and `apply`. To adjust a volume, apply its inverse. |
 | `splits()` | Returns a new list of the splits, oldest first, to save them or to build a path on another basis. After a trim, it's only good for some bases (see above). |
 
-- `withdraw`, `correct` and `reload` return a `Span { first, last }` of the first and last times whose factor changed, or none if none did. They're also refused if a factor or a bar of `history` would overflow under the splits that they would leave. NOTES.md says which split each refusal names.
+- `withdraw`, `correct` and `reload` return a `Span { first, last }` of the first and last times whose factor changed, or none if none did. Some times between those may be unchanged. They're also refused if a factor or a bar of `history` would overflow under the splits that they would leave. NOTES.md says which split each refusal names.
 - A split after the basis is part of every later factor. So if the cutoff is after the basis, `trim` drops the splits up to the basis, and the next ones only as far as their ratios multiply to 1. It seldom frees anything on an `:original` path. This never arises on `:latest`.
 - A trimmed split is `:not_held`, and adding or reloading brings it back. So if your feed repeats old splits, leave out those that you've trimmed.
 - A time is an Int in any unit. A price at a split's `effective` time is already in the new shares, and a bar mustn't span a split.
-- A factor's terms are unsigned 64-bit integers, which is room for nine 3% stock dividends and not ten.
+- A factor's terms are unsigned 64-bit integers, which is room for nine 3% stock dividends on one side of the basis and not ten, or for fourteen 5% ones.
+- A path has one split at each time, so give two real actions at one time as one ratio. A split is `:invalid` if it has no shares on one side, or is dated the least Int.
 - Prices are signed, and round half away from zero, even to 0. Choose ticks that are fine enough for the smallest adjusted price.
 - A path doesn't remember a refusal, and goes on adjusting with the splits that it had. So after any but a `:duplicate`, which only `add` gives, stop using that instrument's prices until you've dealt with it.
 - Your program can say `must not panic`, and make any of these calls. It then has to prove its own code, such as the second example's slices, and that `out` is as long as `bars`.
