@@ -1,4 +1,5 @@
 import bytes { Bytes }
+import codec
 import json { Json }
 import ./model { exact }
 
@@ -1163,4 +1164,100 @@ test "any path is the same once it's been saved and restored, trimmed or not" (
   var path = path_after(basis, actions)
   if cutoff is some(day) { _ = path.trim(day) }
   expect saved_and_restored(path) == path
+}
+
+test "negative prices round half away from zero" {
+  path = path_of<16>([split(2, 1, 10)])
+  expect path.adjust_quote(Quote { time: 9, bid: -301, ask: -299 })
+    == Quote { time: 9, bid: -151, ask: -150 }
+  expect path.adjust_price(9, -1) == -1
+  expect path.adjust_price(10, -301) == -301
+}
+
+test "one batch may mix prices that need a division with those that don't" {
+  // Behind all seven dividends, 37,497 is the last price that needs none.
+  bars = [
+    flat_bar(0, 37_497),
+    Bar { time: 0, open: 37_497, high: 37_498, low: -37_498, close: 364 },
+    flat_bar(7, 500),
+    flat_bar(6, 500),
+  ]
+
+  var out = [flat_bar(0, 0); 4]
+  path_of<16>(dividends(7)).adjust_bars(bars, edit out)
+  expect out == [
+    flat_bar(0, 30_488),
+    Bar { time: 0, open: 30_488, high: 30_489, low: -30_489, close: 296 },
+    flat_bar(7, 500),
+    flat_bar(6, 485),
+  ]
+}
+
+test "a factor's inverse adjusts a volume" {
+  factor = path_of<16>([split(3, 2, 10), split(1, 10, 20)]).factor_at(5)
+  expect "{factor} {factor.inverse()}" == "20/3 3/20"
+  expect factor.inverse().apply(1_010) == 152
+}
+
+test "a factor's overflow is put down to the added split, or to a reload's furthest" {
+  var path = path_of<16>(dividends(9))
+  added = {
+    path.add(split(103, 100, 10), [])
+    "accepted"
+  } catch refusal {
+    "{refusal}"
+  }
+
+  expect added
+    == "refused the split of 103 for 100 at time 10: a composed factor would overflow 64 bits"
+  expect refusal_of(path, :reload(dividends(10))).map(refusal => "{refusal}")
+    == "refused the reload because of 103 for 100 at time 1: a composed factor would overflow 64 bits"
+}
+
+test "a bar's overflow is put down to the added split, or to a reload's nearest" {
+  history = [flat_bar(5, 1 << 61)]
+  reason = Reason.history_overflow(BarOverflow { index: 0 })
+  var path = PricePath<16>(:latest)
+  expect try_add(edit path, split(1, 2, 10), history) is none
+  expect try_add(edit path, split(1, 2, 30), history) == reason
+  expect refusal_of(path, :reload([split(1, 2, 10), split(1, 2, 30)]), history)
+    == refused(:reload, split(1, 2, 10), reason)
+}
+
+test "a reload's span may have unchanged times inside it" {
+  var path = path_of<16>([split(2, 1, 10), split(3, 1, 30)])
+  expect [11, 20, 32].map(time => path.adjust_price(time, 600)) == [200, 200, 600]
+  expect path.reload([split(2, 1, 12), split(3, 1, 33)], []) == Span { first: 10, last: 32 }
+  expect [11, 20, 32].map(time => path.adjust_price(time, 600)) == [100, 200, 200]
+}
+
+test "the bytes that an earlier version wrote still read, and restore where there's room" {
+  written = codec.from_hex("82580e5f8fc1530e1819a303fc440b9551dc010a020214060a181e01")
+    else panic("that's hex")
+  saved = bytes.try_decode<Saved>(written) else panic("what was saved can't be read")
+  expect saved.basis == :as_of(25)
+  expect saved.splits == [split(2, 1, 10), split(6, 2, 20), split(1, 10, 30)]
+
+  var path = PricePath<3>(saved.basis)
+  _ = path.reload(saved.splits, [])
+  expect path.adjust_price(5, 100) == 17
+  expect refusal_of(PricePath<2>(saved.basis), :reload(saved.splits))
+    == refused(:reload, split(1, 10, 30), :full)
+}
+
+test "an empty path is written as JSON with its basis" {
+  path = PricePath<16>(:original)
+  expect json.encode(Saved { basis: path.basis, splits: path.splits() })
+    == `{"basis":"original","splits":[]}`
+}
+
+test "a split in JSON may have its fields in any order, but needs three that fit" {
+  expect json.decode<Split>(`{"old_shares":1,"new_shares":2,"effective":10}`) == split(2, 1, 10)
+  damaged = each(
+    `{"new_shares":2,"effective":10}`,
+    `{"old_shares":1,"new_shares":1.5,"effective":10}`,
+    `{"old_shares":1,"new_shares":18446744073709551616,"effective":10}`,
+  )
+
+  expect json.try_decode<Split>(damaged) is none
 }
