@@ -1,7 +1,7 @@
 import bytes { Bytes }
 import codec
 import json { Json }
-import ./model { exact }
+import ./model { Request, edges, refused }
 
 fn split(new_shares: u64, old_shares: u64, effective: Time) -> Split {
   Split { effective, new_shares, old_shares }
@@ -156,8 +156,8 @@ test "a refusal's message says which split it was, and why" {
     :history_overflow(_) => "an adjusted price of bar 7 would overflow 64 bits"
   }
 
-  refused = Refused { split: split(1, 10, 20), reason }
-  expect "{refused}" == "refused the split of 1 for 10 at time 20: {why}"
+  refusal = Refused { split: split(1, 10, 20), reason }
+  expect "{refusal}" == "refused the split of 1 for 10 at time 20: {why}"
 
   change = each(Change.all)
   what = match change {
@@ -167,7 +167,7 @@ test "a refusal's message says which split it was, and why" {
     :reload => "the reload because of"
   }
 
-  expect "{Refused { ..refused, change }}" == "refused {what} 1 for 10 at time 20: {why}"
+  expect "{Refused { ..refusal, change }}" == "refused {what} 1 for 10 at time 20: {why}"
 }
 
 test "an overflow's message says which price it was" {
@@ -194,37 +194,6 @@ fn Action.split(self) -> Split {
   }
 }
 
-// Returns a time on each side of every split.
-fn edges(accepted: [Split]) -> List<Time> {
-  accepted.flat_map(s => [s.effective - 1, s.effective]) + [Int.min_value(), Int.max_value()]
-}
-
-fn expected_refusal(
-  accepted: [Split],
-  basis: Basis,
-  room: Int,
-  history: [Bar],
-  action: Split,
-) -> Reason? {
-  if action.new_shares == 0 or action.old_shares == 0 { return :invalid }
-  if action.effective == Int.min_value() { return :invalid }
-  if accepted.first_where(s => s.effective == action.effective) is some(other) {
-    is_same = exact(other.new_shares, other.old_shares).lowest_terms()
-      == exact(action.new_shares, action.old_shares).lowest_terms()
-
-    return if is_same { :duplicate } else { :conflict(other) }
-  }
-
-  if accepted.size == room { return :full }
-  after = accepted + [action]
-  if edges(after).any(time => model.factor_at(after, basis, time).lowest_terms() is none) {
-    return :factor_overflow
-  }
-
-  index = try history.find_where(bar => expected_bar(after, basis, bar) is none)
-  :history_overflow(BarOverflow { index })
-}
-
 test "a path agrees with the model, in any order of splits" (
   basis: Basis,
   actions: List<Action>,
@@ -233,12 +202,16 @@ test "a path agrees with the model, in any order of splits" (
   history = samples[..each(0, 2)].map(sample => sample.bar())
   var path = PricePath<6>(basis), accepted = List<Split>()
   for action in actions {
-    expected = expected_refusal(accepted, basis, 6, history, action.split())
-    expect try_add(edit path, action.split(), history) == expected
-    if expected is none { accepted.push(action.split()) }
+    request = Request.add(action.split())
+    accepted = model.splits_after(request, accepted, basis, 6, history) catch expected {
+      expect refusal_of(path, request, history) == expected
+      continue
+    }
+
+    path.add(action.split(), history)
   }
 
-  expect path.splits() == accepted.sorted_by(s => s.effective)
+  expect path.splits() == accepted
   for time in edges(accepted) {
     factor = path.factor_at(time)
     expect model.factor_at(accepted, basis, time).lowest_terms()
@@ -451,17 +424,6 @@ test "a bar that overflows already blocks a split that doesn't affect it" {
     == :history_overflow(BarOverflow { index: 0 })
 }
 
-fn expected_bar(accepted: [Split], basis: Basis, bar: Bar) -> Bar? {
-  factor = model.factor_at(accepted, basis, bar.time)
-  Bar {
-    time: bar.time,
-    open: try factor.adjust(bar.open),
-    high: try factor.adjust(bar.high),
-    low: try factor.adjust(bar.low),
-    close: try factor.adjust(bar.close),
-  }
-}
-
 // Most are ordinary, so that a batch gets past its first few.
 type SampleBar = ordinary(Day, u16, u16, u16, u16) | flat(Day, Ticks) | wild(Bar)
 
@@ -476,7 +438,7 @@ fn SampleBar.bar(self) -> Bar {
 test "bars agree with the model" (basis: Basis, actions: List<Action>, samples: List<SampleBar>) {
   path = path_after(basis, actions)
   bars = samples.map(sample => sample.bar())
-  expected = bars.map(bar => expected_bar(path.splits(), basis, bar))
+  expected = bars.map(bar => model.adjusted_bar(path.splits(), basis, bar))
   var out = copy bars
   written = {
     path.adjust_bars(bars, edit out)
@@ -511,7 +473,7 @@ test "thirty years of daily bars with a hundred splits agree with the model, in 
   path.adjust_bars(bars, edit out)
   accepted = path.splits()
   for i, bar in bars {
-    expect some(out[i]) == expected_bar(accepted, path.basis, bar)
+    expect some(out[i]) == model.adjusted_bar(accepted, path.basis, bar)
   }
 }
 
@@ -540,18 +502,16 @@ fn refusal_of<capacity>(
   none
 }
 
-type Request = withdraw(Split) | correct(Split, Split) | reload(List<Split>)
-
 fn Request.apply<capacity>(self, edit path: PricePath<capacity>, history: [Bar]) -> Span? {
   match self {
+    :add(action) => {
+      path.add(action, history)
+      none
+    }
     :withdraw(action) => path.withdraw(action, history)
     :correct(action, replacement) => path.correct(action, replacement, history)
     :reload(entries) => path.reload(entries, history)
   }
-}
-
-fn refused(change: Change, action: Split, reason: Reason) -> Refused {
-  Refused { change, split: action, reason }
 }
 
 test "a withdrawal matches by time and ratio, and frees a place" {
@@ -849,112 +809,6 @@ test "trimming drops splits after the basis as far as they multiply to 1" {
   expect path == path_of<16>(held[dropped..], :original)
 }
 
-// The model of the changes follows the tickets' words, on plain lists in any order.
-fn is_invalid(action: Split) -> Bool {
-  action.new_shares == 0 or action.old_shares == 0 or action.effective == least
-}
-
-fn is_same_ratio(a: Split, b: Split) -> Bool {
-  exact(a.new_shares, a.old_shares).lowest_terms()
-    == exact(b.new_shares, b.old_shares).lowest_terms()
-}
-
-fn expected_without(held: [Split], change: Change, action: Split) -> List<Split> fails Refused {
-  if is_invalid(action) { fail refused(change, action, :invalid) }
-  other = held.first_where(s => s.effective == action.effective)
-    else fail refused(change, action, :not_held)
-  if not is_same_ratio(other, action) { fail refused(change, action, :conflict(other)) }
-  held.filter(s => s != other)
-}
-
-// Returns the splits that a request would leave, before any overflow is judged.
-fn Request.expected_splits(self, held: [Split], room: Int) -> List<Split> fails Refused {
-  match self {
-    :withdraw(action) => expected_without(held, :withdraw, action)
-    :correct(action, replacement) => {
-      others = expected_without(held, :correct, action)
-      if is_invalid(replacement) { fail refused(:correct, replacement, :invalid) }
-      if others.first_where(s => s.effective == replacement.effective) is some(other) {
-        fail refused(:correct, replacement, :conflict(other))
-      }
-
-      others + [replacement]
-    }
-    :reload(entries) => {
-      var kept = List<Split>()
-      for entry in entries {
-        if is_invalid(entry) { fail refused(:reload, entry, :invalid) }
-        if kept.first_where(s => s.effective == entry.effective) is some(earlier) {
-          if is_same_ratio(earlier, entry) { continue }
-          fail refused(:reload, entry, :conflict(earlier))
-        }
-
-        if kept.size == room { fail refused(:reload, entry, :full) }
-        kept.push(entry)
-      }
-
-      kept
-    }
-  }
-}
-
-// Returns the split that a reload would name for an overflow, and the reason.
-fn expected_overflow(after: [Split], basis: Basis, history: [Bar]) -> (Split, Reason)? {
-  origin = match basis {
-    :original => least
-    :latest => greatest
-    :as_of(then) => then
-  }
-
-  by_time = after.sorted_by(s => s.effective)
-  earlier = by_time.filter(s => s.effective <= origin).reversed()
-  later = by_time.filter(s => s.effective > origin)
-  for (action, beyond) in earlier.map(s => (s, s.effective - 1))
-      + later.map(s => (s, s.effective)) {
-    if model.factor_at(after, basis, beyond).lowest_terms() is none {
-      return (action, :factor_overflow)
-    }
-  }
-
-  index = try history.find_where(bar => expected_bar(after, basis, bar) is none)
-  time = history[index].time
-  between = after.filter(s => min(time, origin) < s.effective <= max(time, origin))
-  nearest = between.min_by(s => (i128(s.effective) - time).abs()) else panic("a raw bar fits")
-  (nearest, :history_overflow(BarOverflow { index }))
-}
-
-fn Request.expected(self, held: [Split], basis: Basis, room: Int, history: [Bar]) -> List<Split>
-    fails Refused {
-  after = @expected_splits(held, room)
-  (named, reason) =
-    expected_overflow(after, basis, history) else return after.sorted_by(s => s.effective)
-  fail match self {
-    :withdraw(action) => refused(:withdraw, action, reason)
-    :correct(_, replacement) => refused(:correct, replacement, reason)
-    :reload(_) => refused(:reload, named, reason)
-  }
-}
-
-fn expected_span(before: [Split], after: [Split], basis: Basis) -> Span? {
-  changed = edges(before + after).filter(time => {
-    model.factor_at(before, basis, time).lowest_terms()
-      != model.factor_at(after, basis, time).lowest_terms()
-  })
-
-  Span { first: try changed.min(), last: try changed.max() }
-}
-
-// Drops the splits at or before the cutoff, or as many of the oldest as leave later factors alone.
-fn expected_trim(held: [Split], basis: Basis, cutoff: Time) -> List<Split> {
-  by_time = held.sorted_by(s => s.effective)
-  for dropped in reverse 1..by_time.count(s => s.effective <= cutoff) + 1 {
-    changed = expected_span(held, by_time[dropped..], basis)
-    if changed is not some(span) or span.last < cutoff { return by_time[dropped..] }
-  }
-
-  by_time
-}
-
 // Powers of two cancel each other, and a few of them overflow. Small ratios often match.
 type Shift = Int where 0 <= it <= 4
 type Entry = power(Shift, Shift, Day) | action(Action)
@@ -992,7 +846,7 @@ fn Target.split(self, held: [Split]) -> Split {
 fn expect_trim<capacity>(edit path: PricePath<capacity>, cutoff: Time) {
   before = copy path
   held = before.splits()
-  after = expected_trim(held, before.basis, cutoff)
+  after = model.splits_after_trim(held, before.basis, cutoff)
   expect path.trim(cutoff) == held.size - after.size
   expect path.splits() == after and path.basis == before.basis
   for time in edges(held) + [cutoff] {
@@ -1081,11 +935,7 @@ test "any run of changes agrees with the model" (
   for step in steps {
     held = path.splits()
     request: Request = match step {
-      :add(entry) => {
-        expected = expected_refusal(held, basis, 4, history, entry.split())
-        expect try_add(edit path, entry.split(), history) == expected
-        continue
-      }
+      :add(entry) => :add(entry.split())
       :withdraw(target) => :withdraw(target.split(held))
       :correct(target, entry) => :correct(target.split(held), entry.split())
       :move(at, day) => {
@@ -1099,12 +949,13 @@ test "any run of changes agrees with the model" (
       }
     }
 
-    after = request.expected(held, basis, 4, history) catch expected {
+    after = model.splits_after(request, held, basis, 4, history) catch expected {
       expect refusal_of(path, request, history) == expected
       continue
     }
 
-    expect request.apply(edit path, history) == expected_span(held, after, basis)
+    changed = request.apply(edit path, history)
+    if request is not :add(_) { expect changed == model.changed_span(held, after, basis) }
     expect path.splits() == after and path.basis == basis
     for time in edges(held + after) {
       factor = path.factor_at(time)
