@@ -8,15 +8,10 @@ fn split(new_shares: u64, old_shares: u64, effective: Time) -> Split {
 }
 
 // A 3 for 1 split at time 10, and a 1 for 10 reverse split at time 20.
-fn sample_path(basis: Basis) -> PricePath<4> {
-  var path = PricePath<4>(basis)
-  path.add(split(3, 1, 10), [])
-  path.add(split(1, 10, 20), [])
-  path
-}
+const two_splits = [split(3, 1, 10), split(1, 10, 20)]
 
 fn factors_around_splits(basis: Basis) -> Text {
-  path = sample_path(basis)
+  path = path_of<4>(two_splits, basis)
   [9, 10, 19, 20].map(time => "{path.factor_at(time)}").join(" ")
 }
 
@@ -24,18 +19,14 @@ expect factors_around_splits(:latest) == "10/3 10/1 10/1 1/1"
 expect factors_around_splits(:original) == "1/1 3/1 3/1 3/10"
 expect factors_around_splits(:as_of(10)) == "1/3 1/1 1/1 1/10"
 
-// Returns why a split was refused, after checking that the refusal names it and changed nothing.
-fn try_add<capacity>(
-  edit path: PricePath<capacity>,
-  action: Split,
-  history: [Bar] = [],
-) -> Reason? {
-  before = copy path
-  path.add(action, history) catch refused {
-    expect refused.split == action and refused.change == :add and path == before
-    return refused.reason
+// Adds a split, or returns why it's refused, after checking that the refusal names it.
+fn try_add<capacity>(edit path: PricePath<capacity>, given: Split, history: [Bar] = []) -> Reason? {
+  if refusal_of(path, :add(given), history) is some(refusal) {
+    expect refusal.split == given and refusal.change == :add
+    return refusal.reason
   }
 
+  path.add(given, history)
   none
 }
 
@@ -74,7 +65,7 @@ test "near the limit, the order in which splits are added can decide whether the
 }
 
 test "a repeated, conflicting or invalid split is refused" {
-  var path = sample_path(:latest)
+  var path = path_of<4>(two_splits)
   expect try_add(edit path, split(6, 2, 10)) == :duplicate
   expect try_add(edit path, split(2, 1, 10)) == :conflict(split(3, 1, 10))
   expect try_add(edit path, split(0, 1, 30)) == :invalid
@@ -102,7 +93,7 @@ test "a repeat is recognized when its cross products need more than 64 bits" {
 }
 
 test "a path holds as many splits as its capacity" {
-  var path = sample_path(:latest), empty = PricePath<0>(:latest)
+  var path = path_of<4>(two_splits), empty = PricePath<0>(:latest)
   path.add(split(2, 1, Int.max_value()), [])
   path.add(split(2, 1, Int.min_value() + 1), [])
   expect try_add(edit path, split(2, 1, 30)) == :full
@@ -194,6 +185,13 @@ fn Action.split(self) -> Split {
   }
 }
 
+// Checks a path's factor at this time against the one that the model gives for these splits.
+fn expect_factor<capacity>(path: PricePath<capacity>, splits: [Split], time: Time) {
+  factor = path.factor_at(time)
+  expect model.factor_at(splits, path.basis, time).lowest_terms()
+    == (u64(factor.numerator), u64(factor.denominator))
+}
+
 test "a path agrees with the model, in any order of splits" (
   basis: Basis,
   actions: List<Action>,
@@ -211,16 +209,12 @@ test "a path agrees with the model, in any order of splits" (
     path.add(action.split(), history)
   }
 
-  expect path.splits() == accepted
-  for time in edges(accepted) {
-    factor = path.factor_at(time)
-    expect model.factor_at(accepted, basis, time).lowest_terms()
-      == (u64(factor.numerator), u64(factor.denominator))
-  }
+  expect path.splits() == accepted and path.basis == basis
+  for time in edges(accepted) { expect_factor(path, accepted, time) }
 }
 
 test "a quote is adjusted for a split from the moment that it's effective" {
-  path = sample_path(:original)
+  path = path_of<4>(two_splits, :original)
   expect path.adjust_quote(Quote { time: 9, bid: 299, ask: 301 })
     == Quote { time: 9, bid: 299, ask: 301 }
   expect path.adjust_quote(Quote { time: 10, bid: 99, ask: 101 })
@@ -229,7 +223,7 @@ test "a quote is adjusted for a split from the moment that it's effective" {
 
 test "a price is rounded once, and not at each split" {
   // Rounding 100 / 3 first would give 330.
-  expect sample_path(:latest).adjust_price(0, 100) == 333
+  expect path_of<4>(two_splits).adjust_price(0, 100) == 333
 }
 
 test "a split is accepted even if it rounds a price to 0 ticks" {
@@ -279,7 +273,7 @@ test "a price is adjusted even if one split alone would take it out of range" {
 }
 
 test "a quote fails if either side would overflow" {
-  path = sample_path(:original)
+  path = path_of<4>(two_splits, :original)
   expect path.adjust_quote(Quote { time: 10, bid: 1, ask: 1 << 62 }) fails PriceOverflow {
     time: 10,
   }
@@ -291,10 +285,15 @@ test "a quote fails if either side would overflow" {
   expect path.adjust_price(12, 1 << 62) fails PriceOverflow { time: 12 }
 }
 
-fn path_after(basis: Basis, actions: [Action]) -> PricePath<6> {
-  var path = PricePath<6>(basis)
-  for action in actions { _ = try_add(edit path, action.split()) }
-  path
+// Returns those of the drawn splits that a path with room for 6 should accept, in the order drawn.
+fn addable(actions: [Action], basis: Basis) -> List<Split> {
+  var accepted = List<Split>()
+  for action in actions {
+    _ = model.splits_after(:add(action.split()), accepted, basis, 6, []) catch _ { continue }
+    accepted.push(action.split())
+  }
+
+  accepted
 }
 
 test "a path can be rebuilt from its splits, by adding them outward from the basis" (
@@ -307,7 +306,7 @@ test "a path can be rebuilt from its splits, by adding them outward from the bas
     (Basis.as_of(then), Int(then)),
   )
 
-  path = path_after(basis, actions)
+  path = path_of<6>(addable(actions, basis), basis)
   var again = PricePath<6>(basis)
   for saved in path.splits().sorted_by(s => (i128(s.effective) - origin).abs()) {
     again.add(saved, [])
@@ -330,7 +329,7 @@ test "a path that's rebuilt outward can be refused for a history that it had acc
 }
 
 test "quotes agree with the model" (basis: Basis, actions: List<Action>, bid: Ticks, ask: Ticks) {
-  path = path_after(basis, actions)
+  path = path_of<6>(addable(actions, basis), basis)
   for time in edges(path.splits()) {
     factor = model.factor_at(path.splits(), basis, time)
     expect (some(path.adjust_price(time, bid)) catch _ { none }) == factor.adjust(bid)
@@ -348,15 +347,15 @@ test "a price that's already on the basis is unchanged" (
   then: Day,
   price: Ticks,
 ) {
-  latest = path_after(:latest, actions)
+  latest = path_of<6>(addable(actions, :latest), :latest)
   last = latest.splits().last()?.effective else 0
   for time in [last, Int.max_value()] { expect latest.adjust_price(time, price) == price }
 
-  original = path_after(:original, actions)
+  original = path_of<6>(addable(actions, :original), :original)
   first = original.splits().first()?.effective else 0
   for time in [Int.min_value(), first - 1] { expect original.adjust_price(time, price) == price }
 
-  expect path_after(:as_of(then), actions).adjust_price(then, price) == price
+  expect path_of<6>(addable(actions, :as_of(then)), :as_of(then)).adjust_price(then, price) == price
 }
 
 test "the bases hold at the ends of time" {
@@ -386,7 +385,7 @@ test "bars on both sides of a split read continuously" {
     flat_bar(20, 1010),
   ]
   var out = [flat_bar(0, 0); 3]
-  sample_path(:latest).adjust_bars(bars, edit out)
+  path_of<4>(two_splits).adjust_bars(bars, edit out)
   expect out == [
     Bar { time: 9, open: 1000, high: 1033, low: 967, close: 1010 },
     flat_bar(10, 1010),
@@ -404,7 +403,10 @@ test "a batch stops at the first bar that would overflow, whichever price it is"
     Bar { ..bar, close: huge },
   )
   var out = [flat_bar(0, 0); 3]
-  expect sample_path(:latest).adjust_bars([bar, bad, bar], edit out) fails BarOverflow { index: 1 }
+  expect path_of<4>(two_splits).adjust_bars([bar, bad, bar], edit out) fails BarOverflow {
+    index: 1,
+  }
+
   expect out == [flat_bar(10, 10), flat_bar(0, 0), flat_bar(0, 0)]
 }
 
@@ -436,7 +438,7 @@ fn SampleBar.bar(self) -> Bar {
 }
 
 test "bars agree with the model" (basis: Basis, actions: List<Action>, samples: List<SampleBar>) {
-  path = path_after(basis, actions)
+  path = path_of<6>(addable(actions, basis), basis)
   bars = samples.map(sample => sample.bar())
   expected = bars.map(bar => model.adjusted_bar(path.splits(), basis, bar))
   var out = copy bars
@@ -486,8 +488,8 @@ fn path_of<capacity>(held: [Split], basis: Basis = :latest) -> PricePath<capacit
   path
 }
 
-// Makes a change that should be refused, and returns the refusal after checking that nothing
-// changed.
+// Tries a change on a copy of the path. Returns any refusal, after checking that it changed
+// nothing.
 fn refusal_of<capacity>(
   path: PricePath<capacity>,
   request: Request,
@@ -712,8 +714,8 @@ test "reloading a path's own splits restores it" (
   actions: List<Action>,
   others: List<Action>,
 ) {
-  path = path_after(basis, actions)
-  var again = path_after(basis, others)
+  path = path_of<6>(addable(actions, basis), basis)
+  var again = path_of<6>(addable(others, basis), basis)
   _ = again.reload(path.splits(), [])
   expect again == path
 }
@@ -850,10 +852,10 @@ fn expect_trim<capacity>(edit path: PricePath<capacity>, cutoff: Time) {
   expect path.trim(cutoff) == held.size - after.size
   expect path.splits() == after and path.basis == before.basis
   for time in edges(held) + [cutoff] {
-    factor = model.factor_at(if time >= cutoff { held } else { after }, before.basis, time)
-    expect factor.lowest_terms()
-      == (u64(path.factor_at(time).numerator), u64(path.factor_at(time).denominator))
-    expect (some(path.adjust_price(time, 1_000_003)) catch _ { none }) == factor.adjust(1_000_003)
+    splits = if time >= cutoff { held } else { after }
+    expect_factor(path, splits, time)
+    expect (some(path.adjust_price(time, 1_000_003)) catch _ { none })
+      == model.factor_at(splits, before.basis, time).adjust(1_000_003)
   }
 }
 
@@ -916,11 +918,8 @@ test "a trimmed list is as good as the whole one from the cutoff on, on the base
   basis = each(path.basis, Basis.latest, Basis.as_of(cutoff + delay))
   var rebased = PricePath<6>(basis)
   _ = rebased.reload(path.splits(), [])
-  for time in cutoff..=8 {
-    factor = rebased.factor_at(time)
-    expect model.factor_at(whole, basis, time).lowest_terms()
-      == (u64(factor.numerator), u64(factor.denominator))
-  }
+  expect rebased.basis == basis
+  for time in cutoff..=8 { expect_factor(rebased, whole, time) }
 }
 
 test "any run of changes agrees with the model" (
@@ -957,11 +956,7 @@ test "any run of changes agrees with the model" (
     changed = request.apply(edit path, history)
     if request is not :add(_) { expect changed == model.changed_span(held, after, basis) }
     expect path.splits() == after and path.basis == basis
-    for time in edges(held + after) {
-      factor = path.factor_at(time)
-      expect model.factor_at(after, basis, time).lowest_terms()
-        == (u64(factor.numerator), u64(factor.denominator))
-    }
+    for time in edges(held + after) { expect_factor(path, after, time) }
   }
 }
 
@@ -1012,7 +1007,7 @@ test "any path is the same once it's been saved and restored, trimmed or not" (
   actions: List<Action>,
   cutoff: Day?,
 ) {
-  var path = path_after(basis, actions)
+  var path = path_of<6>(addable(actions, basis), basis)
   if cutoff is some(day) { _ = path.trim(day) }
   expect saved_and_restored(path) == path
 }
@@ -1051,15 +1046,8 @@ test "a factor's inverse adjusts a volume" {
 }
 
 test "a factor's overflow is put down to the added split, or to a reload's furthest" {
-  var path = path_of<16>(dividends(9))
-  added = {
-    path.add(split(103, 100, 10), [])
-    "accepted"
-  } catch refusal {
-    "{refusal}"
-  }
-
-  expect added
+  path = path_of<16>(dividends(9))
+  expect refusal_of(path, :add(split(103, 100, 10))).map(refusal => "{refusal}")
     == "refused the split of 103 for 100 at time 10: a composed factor would overflow 64 bits"
   expect refusal_of(path, :reload(dividends(10))).map(refusal => "{refusal}")
     == "refused the reload because of 103 for 100 at time 1: a composed factor would overflow 64 bits"
