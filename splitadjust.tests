@@ -55,7 +55,7 @@ test "a factor in the middle of the path can be the one that overflows" {
 test "near the limit, the order in which splits are added can decide whether they fit" {
   newest_first = [split(1, 1 << 40, 30), split(1 << 40, 1, 20), split(1 << 40, 1, 10)]
   var path = PricePath<3>(:latest), again = PricePath<3>(:latest)
-  for action in newest_first { path.add(action, []) }
+  for given in newest_first { path.add(given, []) }
   expect path.factor_at(0) == Factor(1, 1 << 40)
 
   // Without the reverse split, the other two need 80 bits.
@@ -175,13 +175,26 @@ test "a message has all 64 bits of a split's numbers" {
 // With few times, splits often meet each other and the basis.
 type Day = Int where 0 <= it <= 8
 type SmallShares = u64 where 1 <= it <= 12
-type Action = small(SmallShares, SmallShares, Day) | large(u64, u64, Day) | wild(Split)
+type Shift = Int where 0 <= it <= 4
 
-fn Action.split(self) -> Split {
+type DrawnSplit =
+  | small(SmallShares, SmallShares, Day)  // These often have matching ratios.
+  | power(Shift, Shift, Day)  // Powers of two cancel each other, and a few of them overflow.
+  | large(u64, u64, Day)
+  | wild(Split)
+
+type DrawnSplits = List<DrawnSplit> where it.size <= 7
+
+// Six small splits can't overflow a factor, on any basis.
+type SmallSplit = DrawnSplit where it is :small(_, _, _)
+type SmallSplits = List<SmallSplit> where it.size <= 6
+
+fn DrawnSplit.split(self) -> Split {
   match self {
     :small(new_shares, old_shares, day) => split(new_shares, old_shares, day)
+    :power(up, down, day) => split(u64(1) << (up * 13), u64(1) << (down * 13), day)
     :large(new_shares, old_shares, day) => split(new_shares, old_shares, day)
-    :wild(action) => action
+    :wild(given) => given
   }
 }
 
@@ -194,19 +207,18 @@ fn expect_factor<capacity>(path: PricePath<capacity>, splits: [Split], time: Tim
 
 test "a path agrees with the model, in any order of splits" (
   basis: Basis,
-  actions: List<Action>,
-  samples: [SampleBar; 2],
+  drawn: List<DrawnSplit>,
+  drawn_bars: [DrawnBar; 2],
 ) {
-  history = samples[..each(0, 2)].map(sample => sample.bar())
+  history = drawn_bars[..each(0, 2)].map(one => one.bar())
   var path = PricePath<6>(basis), accepted = List<Split>()
-  for action in actions {
-    request = Request.add(action.split())
-    accepted = model.splits_after(request, accepted, basis, 6, history) catch expected {
-      expect refusal_of(path, request, history) == expected
+  for given in drawn.map(one => one.split()) {
+    accepted = model.splits_after(:add(given), accepted, basis, 6, history) catch expected {
+      expect refusal_of(path, :add(given), history) == expected
       continue
     }
 
-    path.add(action.split(), history)
+    path.add(given, history)
   }
 
   expect path.splits() == accepted and path.basis == basis
@@ -236,23 +248,19 @@ test "a split is accepted even if it rounds a price to 0 ticks" {
   expect original.adjust_price(10, 2_00) == 0
 }
 
-type FewSplits = List<(SmallShares, SmallShares, Day)> where it.size <= 6
-
 test "a path gives the price of each split in turn, when no step has to round" (
   basis: Basis,
-  given: FewSplits,
+  drawn: SmallSplits,
   time: Day,
   lots: i16,
 ) {
+  held = addable(drawn, basis)
+  path = path_of<6>(held, basis)
+  steps = held.map(one => path_of<1>([one], basis))
+
   // The raw price is a multiple of each step's denominator, so that no step has to round.
-  var path = PricePath<6>(basis), steps = List<PricePath<1>>(), raw = Int(lots)
-  for (new_shares, old_shares, day) in given {
-    if try_add(edit path, split(new_shares, old_shares, day)) is not none { continue }
-    var step = PricePath<1>(basis)
-    step.add(split(new_shares, old_shares, day), [])
-    steps.push(step)
-    raw *= Int(step.factor_at(time).denominator)
-  }
+  var raw = Int(lots)
+  for step in steps { raw *= Int(step.factor_at(time).denominator) }
 
   var in_turn = raw
   for step in steps { in_turn = step.adjust_price(time, in_turn) }
@@ -286,11 +294,11 @@ test "a quote fails if either side would overflow" {
 }
 
 // Returns those of the drawn splits that a path with room for 6 should accept, in the order drawn.
-fn addable(actions: [Action], basis: Basis) -> List<Split> {
+fn addable(drawn: [DrawnSplit], basis: Basis) -> List<Split> {
   var accepted = List<Split>()
-  for action in actions {
-    _ = model.splits_after(:add(action.split()), accepted, basis, 6, []) catch _ { continue }
-    accepted.push(action.split())
+  for given in drawn.map(one => one.split()) {
+    _ = model.splits_after(:add(given), accepted, basis, 6, []) catch _ { continue }
+    accepted.push(given)
   }
 
   accepted
@@ -298,7 +306,7 @@ fn addable(actions: [Action], basis: Basis) -> List<Split> {
 
 test "a path can be rebuilt from its splits, by adding them outward from the basis" (
   then: Day,
-  actions: List<Action>,
+  drawn: List<DrawnSplit>,
 ) {
   (basis, origin) = each(
     (Basis.original, Int.min_value()),
@@ -306,7 +314,7 @@ test "a path can be rebuilt from its splits, by adding them outward from the bas
     (Basis.as_of(then), Int(then)),
   )
 
-  path = path_of<6>(addable(actions, basis), basis)
+  path = path_of<6>(addable(drawn, basis), basis)
   var again = PricePath<6>(basis)
   for saved in path.splits().sorted_by(s => (i128(s.effective) - origin).abs()) {
     again.add(saved, [])
@@ -328,8 +336,8 @@ test "a path that's rebuilt outward can be refused for a history that it had acc
   expect again == path
 }
 
-test "quotes agree with the model" (basis: Basis, actions: List<Action>, bid: Ticks, ask: Ticks) {
-  path = path_of<6>(addable(actions, basis), basis)
+test "quotes agree with the model" (basis: Basis, drawn: List<DrawnSplit>, bid: Ticks, ask: Ticks) {
+  path = path_of<6>(addable(drawn, basis), basis)
   for time in edges(path.splits()) {
     factor = model.factor_at(path.splits(), basis, time)
     expect (some(path.adjust_price(time, bid)) catch _ { none }) == factor.adjust(bid)
@@ -343,19 +351,19 @@ test "quotes agree with the model" (basis: Basis, actions: List<Action>, bid: Ti
 }
 
 test "a price that's already on the basis is unchanged" (
-  actions: List<Action>,
+  drawn: List<DrawnSplit>,
   then: Day,
   price: Ticks,
 ) {
-  latest = path_of<6>(addable(actions, :latest), :latest)
+  latest = path_of<6>(addable(drawn, :latest), :latest)
   last = latest.splits().last()?.effective else 0
   for time in [last, Int.max_value()] { expect latest.adjust_price(time, price) == price }
 
-  original = path_of<6>(addable(actions, :original), :original)
+  original = path_of<6>(addable(drawn, :original), :original)
   first = original.splits().first()?.effective else 0
   for time in [Int.min_value(), first - 1] { expect original.adjust_price(time, price) == price }
 
-  expect path_of<6>(addable(actions, :as_of(then)), :as_of(then)).adjust_price(then, price) == price
+  expect path_of<6>(addable(drawn, :as_of(then)), :as_of(then)).adjust_price(then, price) == price
 }
 
 test "the bases hold at the ends of time" {
@@ -427,9 +435,9 @@ test "a bar that overflows already blocks a split that doesn't affect it" {
 }
 
 // Most are ordinary, so that a batch gets past its first few.
-type SampleBar = ordinary(Day, u16, u16, u16, u16) | flat(Day, Ticks) | wild(Bar)
+type DrawnBar = ordinary(Day, u16, u16, u16, u16) | flat(Day, Ticks) | wild(Bar)
 
-fn SampleBar.bar(self) -> Bar {
+fn DrawnBar.bar(self) -> Bar {
   match self {
     :ordinary(time, open, high, low, close) => Bar { time, open, high, low, close }
     :flat(time, price) => flat_bar(time, price)
@@ -437,9 +445,13 @@ fn SampleBar.bar(self) -> Bar {
   }
 }
 
-test "bars agree with the model" (basis: Basis, actions: List<Action>, samples: List<SampleBar>) {
-  path = path_of<6>(addable(actions, basis), basis)
-  bars = samples.map(sample => sample.bar())
+test "bars agree with the model" (
+  basis: Basis,
+  drawn: List<DrawnSplit>,
+  drawn_bars: List<DrawnBar>,
+) {
+  path = path_of<6>(addable(drawn, basis), basis)
+  bars = drawn_bars.map(one => one.bar())
   expected = bars.map(bar => model.adjusted_bar(path.splits(), basis, bar))
   var out = copy bars
   written = {
@@ -484,7 +496,7 @@ const greatest = Int.max_value()
 
 fn path_of<capacity>(held: [Split], basis: Basis = :latest) -> PricePath<capacity> {
   var path = PricePath<capacity>(basis)
-  for action in held { path.add(action, []) }
+  for given in held { path.add(given, []) }
   path
 }
 
@@ -506,12 +518,12 @@ fn refusal_of<capacity>(
 
 fn Request.apply<capacity>(self, edit path: PricePath<capacity>, history: [Bar]) -> Span? {
   match self {
-    :add(action) => {
-      path.add(action, history)
+    :add(given) => {
+      path.add(given, history)
       none
     }
-    :withdraw(action) => path.withdraw(action, history)
-    :correct(action, replacement) => path.correct(action, replacement, history)
+    :withdraw(given) => path.withdraw(given, history)
+    :correct(given, replacement) => path.correct(given, replacement, history)
     :reload(entries) => path.reload(entries, history)
   }
 }
@@ -523,13 +535,13 @@ test "a withdrawal matches by time and ratio, and frees a place" {
   expect path.adjust_price(5, 600) == 300
   expect path == path_of<2>([split(2, 1, 10)])
 
-  for (action, reason) in [
+  for (given, reason) in [
     (split(6, 2, 20), Reason.not_held),
     (split(3, 1, 10), Reason.conflict(split(2, 1, 10))),
     (split(0, 0, 10), Reason.invalid),
     (split(1, 1, least), Reason.invalid),
   ] {
-    expect refusal_of(path, :withdraw(action)) == refused(:withdraw, action, reason)
+    expect refusal_of(path, :withdraw(given)) == refused(:withdraw, given, reason)
   }
 
   expect try_add(edit path, split(5, 1, 40)) is none
@@ -539,8 +551,8 @@ test "a withdrawal is refused if the other splits overflow a factor without it" 
   path = path_of<16>([split(1 << 40, 1, 10), split(1, 1 << 40, 20), split(1 << 40, 1, 30)])
 
   // The refusal has the split as the caller wrote it.
-  action = each(split(1, 1 << 40, 20), split(2, 1 << 41, 20))
-  expect refusal_of(path, :withdraw(action)) == refused(:withdraw, action, :factor_overflow)
+  given = each(split(1, 1 << 40, 20), split(2, 1 << 41, 20))
+  expect refusal_of(path, :withdraw(given)) == refused(:withdraw, given, :factor_overflow)
 }
 
 test "a withdrawal is refused if the history overflows without it" {
@@ -590,13 +602,13 @@ test "a correction moves or restates a split on a full path" {
 
 test "a correction's refusal names the old split if that isn't held, and otherwise the replacement" {
   path = path_of<2>([split(2, 1, 10), split(6, 2, 27)])
-  (action, reason) = each(
+  (given, reason) = each(
     (split(3, 1, 20), Reason.not_held),
     (split(0, 1, 27), Reason.invalid),
     (split(4, 1, 27), Reason.conflict(split(6, 2, 27))),
   )
 
-  expect refusal_of(path, :correct(action, split(0, 1, 30))) == refused(:correct, action, reason)
+  expect refusal_of(path, :correct(given, split(0, 1, 30))) == refused(:correct, given, reason)
 
   for (replacement, why) in [
     (split(0, 1, 10), Reason.invalid),
@@ -653,11 +665,11 @@ test "a reload's entry is checked before it needs room, and its list before any 
 
 test "a path with no room can be reloaded with nothing, and has nothing to take out" {
   var path = PricePath<0>(:latest)
-  action = split(2, 1, 10)
+  given = split(2, 1, 10)
   expect path.reload([], []) is none
-  expect refusal_of(path, :reload([action])) == refused(:reload, action, :full)
-  expect refusal_of(path, :withdraw(action)) == refused(:withdraw, action, :not_held)
-  expect refusal_of(path, :correct(action, action)) == refused(:correct, action, :not_held)
+  expect refusal_of(path, :reload([given])) == refused(:reload, given, :full)
+  expect refusal_of(path, :withdraw(given)) == refused(:withdraw, given, :not_held)
+  expect refusal_of(path, :correct(given, given)) == refused(:correct, given, :not_held)
 }
 
 test "a reload's history only has to fit with all of its splits" {
@@ -711,10 +723,10 @@ test "a bar that overflows already blocks even a change that would leave every f
 
 test "reloading a path's own splits restores it" (
   basis: Basis,
-  actions: List<Action>,
-  others: List<Action>,
+  drawn: List<DrawnSplit>,
+  others: List<DrawnSplit>,
 ) {
-  path = path_of<6>(addable(actions, basis), basis)
+  path = path_of<6>(addable(drawn, basis), basis)
   var again = path_of<6>(addable(others, basis), basis)
   _ = again.reload(path.splits(), [])
   expect again == path
@@ -811,27 +823,15 @@ test "trimming drops splits after the basis as far as they multiply to 1" {
   expect path == path_of<16>(held[dropped..], :original)
 }
 
-// Powers of two cancel each other, and a few of them overflow. Small ratios often match.
-type Shift = Int where 0 <= it <= 4
-type Entry = power(Shift, Shift, Day) | action(Action)
-type Entries = List<Entry> where it.size <= 7
-
-fn Entry.split(self) -> Split {
-  match self {
-    :power(up, down, day) => split(u64(1) << (up * 13), u64(1) << (down * 13), day)
-    :action(action) => action.split()
-  }
-}
-
 // A drawn split is seldom one that the path holds, so a step can pick one by its position.
-type Target = held(u8) | other(Entry)
+type Target = held(u8) | other(DrawnSplit)
 
 type Step =
-  | add(Entry)
+  | add(DrawnSplit)
   | withdraw(Target)
-  | correct(Target, Entry)
+  | correct(Target, DrawnSplit)
   | move(u8, Day)
-  | reload(Entries)
+  | reload(DrawnSplits)
   | trim(Day)
 
 type Steps = List<Step> where it.size <= 12
@@ -861,10 +861,10 @@ fn expect_trim<capacity>(edit path: PricePath<capacity>, cutoff: Time) {
 
 test "trimming agrees with the model, at a cutoff on each side of every split" (
   then: Day,
-  entries: Entries,
+  drawn: DrawnSplits,
 ) {
-  var path = PricePath<6>(each(Basis.original, Basis.latest, Basis.as_of(then)))
-  for entry in entries { _ = try_add(edit path, entry.split()) }
+  basis = each(Basis.original, Basis.latest, Basis.as_of(then))
+  path = path_of<6>(addable(drawn, basis), basis)
   for cutoff in edges(path.splits()) {
     var trimmed = copy path
     expect_trim(edit trimmed, cutoff)
@@ -904,18 +904,15 @@ test "a trimmed list gives other prices on a basis that's before a dropped split
 
 test "a trimmed list is as good as the whole one from the cutoff on, on the bases in README.md" (
   then: Day,
-  given: FewSplits,
+  drawn: SmallSplits,
   cutoff: Day,
   delay: Day,
 ) {
-  var path = PricePath<6>(each(Basis.original, Basis.latest, Basis.as_of(then)))
-  for (new_shares, old_shares, day) in given {
-    _ = try_add(edit path, split(new_shares, old_shares, day))
-  }
-
+  own_basis = each(Basis.original, Basis.latest, Basis.as_of(then))
+  var path = path_of<6>(addable(drawn, own_basis), own_basis)
   whole = path.splits()
   _ = path.trim(cutoff)
-  basis = each(path.basis, Basis.latest, Basis.as_of(cutoff + delay))
+  basis = each(own_basis, Basis.latest, Basis.as_of(cutoff + delay))
   var rebased = PricePath<6>(basis)
   _ = rebased.reload(path.splits(), [])
   expect rebased.basis == basis
@@ -926,10 +923,10 @@ test "any run of changes agrees with the model" (
   any_basis: Basis,
   then: Day,
   steps: Steps,
-  samples: [SampleBar; 2],
+  drawn_bars: [DrawnBar; 2],
 ) {
   basis = each(any_basis, Basis.as_of(then))
-  history = samples[..each(0, 2)].map(sample => sample.bar())
+  history = drawn_bars[..each(0, 2)].map(one => one.bar())
   var path = PricePath<4>(basis)
   for step in steps {
     held = path.splits()
@@ -938,8 +935,8 @@ test "any run of changes agrees with the model" (
       :withdraw(target) => :withdraw(target.split(held))
       :correct(target, entry) => :correct(target.split(held), entry.split())
       :move(at, day) => {
-        action = Target.held(at).split(held)
-        :correct(action, Split { ..action, effective: day })
+        given = Target.held(at).split(held)
+        :correct(given, Split { ..given, effective: day })
       }
       :reload(entries) => :reload(entries.map(entry => entry.split()))
       :trim(cutoff) => {
@@ -1004,10 +1001,10 @@ test "an invalid split can be read and is then refused, and negative shares can'
 
 test "any path is the same once it's been saved and restored, trimmed or not" (
   basis: Basis,
-  actions: List<Action>,
+  drawn: List<DrawnSplit>,
   cutoff: Day?,
 ) {
-  var path = path_of<6>(addable(actions, basis), basis)
+  var path = path_of<6>(addable(drawn, basis), basis)
   if cutoff is some(day) { _ = path.trim(day) }
   expect saved_and_restored(path) == path
 }
