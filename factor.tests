@@ -1,4 +1,4 @@
-import ./model { exact }
+import ./tests/support/model { exact }
 
 const max_term = u64.max_value()
 

@@ -1,5 +1,5 @@
 import ./factor { Term }
-import ./model { exact }
+import ./tests/support/model { exact }
 
 fn expect_exact_near_limit(numerator: Term, denominator: Term, price: Ticks) {
   multiplier = Multiplier(Factor(numerator, denominator))

@@ -1,7 +1,7 @@
 // A slow and plain version of the spec, in integers of any size. It keeps splits in plain lists,
 // and calls none of the package's functions.
 import big { Integer, Nat }
-import ./splitadjust { Bar, BarOverflow, Basis, Change, Reason, Refused, Span, Split, Time }
+import splitadjust { Bar, BarOverflow, Basis, Change, Reason, Refused, Span, Split, Time }
 
 pub data Exact { numerator: Nat, denominator: Nat }
 
