@@ -41,7 +41,7 @@ pub fn PricePath.withdraw<capacity>(edit self, split: Split, history: [Bar]) -> 
 
   var buffer = [periods.all_time().opening; capacity]
   edit kept = buffer[..@split_count - 1]
-  periods.list_others(@periods(), split.effective, edit kept)
+  listing.list_others(@periods(), split.effective, edit kept)
   @replace_splits(kept, history) catch overflow {
     fail Refused { change: :withdraw, split, reason: overflow.reason }
   }
@@ -100,7 +100,7 @@ pub fn PricePath.correct<capacity>(
 
   var buffer = [periods.all_time().opening; capacity]
   edit others = buffer[..@split_count - 1]
-  periods.list_others(@periods(), split.effective, edit others)
+  listing.list_others(@periods(), split.effective, edit others)
   if timeline.find(others, replacement.effective) is some(other) {
     fail Refused { change: :correct, split: replacement, reason: :conflict(other) }
   }
@@ -177,16 +177,16 @@ pub fn PricePath.trim<capacity>(edit self, cutoff: Time) -> Size {
       not holding.is_factor_of(before.factor_at(cutoff), held[count..], @basis, cutoff)
     }
   } by {
-    periods.dropping_keeps_factor(before.periods(), @basis, held.size - count, cutoff)
+    trimming.dropping_keeps_factor(before.periods(), @basis, held.size - count, cutoff)
   }
 
   // The periods that stay keep their factors, and the oldest now reaches back through all time.
-  kept = periods.oldest_needed(@periods(), cutoff, @basis.time())
+  kept = trimming.oldest_needed(@periods(), cutoff, @basis.time())
   dropped = @split_count - kept
   @slots[kept].opening = periods.all_time().opening
   @slots[kept + 1..].fill(periods.all_time())
   @split_count = kept
-  proof periods.trimming_stays_exact(@slots[..kept + 1], before.periods(), @basis)
+  proof trimming.trimming_stays_exact(@slots[..kept + 1], before.periods(), @basis)
   dropped
 }
 
@@ -250,13 +250,13 @@ fn PricePath.replace_splits<capacity>(edit self, wanted: [NonzeroSplit], history
   }
 
   var slots = [periods.all_time(); capacity + 1]
-  if periods.compose_all(wanted, @basis, edit slots[..wanted.size + 1]) is some(split) {
+  if composing.compose_all(wanted, @basis, edit slots[..wanted.size + 1]) is some(split) {
     fail Refused { change: :reload, split, reason: :factor_overflow }
   }
 
-  if periods.find_overflow(slots[..wanted.size + 1], history) is some(index) {
-    proof periods.overflow_is_first(slots[..wanted.size + 1], @basis, history, index)
-    split = periods.nearest_split(slots[..wanted.size + 1], history[index].time, @basis.time())
+  if batch.find_overflow(slots[..wanted.size + 1], history) is some(index) {
+    proof batch.overflow_is_first(slots[..wanted.size + 1], @basis, history, index)
+    split = listing.nearest_split(slots[..wanted.size + 1], history[index].time, @basis.time())
     fail Refused { change: :reload, split, reason: :history_overflow(BarOverflow { index }) }
   }
 

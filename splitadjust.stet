@@ -9,13 +9,17 @@ part changes
 // No data from a feed may bring down a market-data handler.
 must not panic
 
+import ./batch
+import ./composing
 import ./factor as factors
 import ./holding
+import ./listing
 import ./periods { Period }
 import ./prices
 import ./span
 import ./split as splits { NonzeroSplit }
 import ./timeline
+import ./trimming
 
 pub type Bar = prices.Bar
 pub type Basis = splits.Basis
@@ -136,7 +140,7 @@ pub fn PricePath.add<capacity>(edit self, split: Split, history: [Bar]) fails Re
   claim if succeeds { holding.is_inserted(@splits(), before.splits(), split) }
 
   claim if succeeds {
-    periods.is_composed(@periods(), before.periods(), split, @basis.time())
+    composing.is_composed(@periods(), before.periods(), split, @basis.time())
   }
 
   claim if succeeds {
@@ -161,7 +165,7 @@ pub fn PricePath.add<capacity>(edit self, split: Split, history: [Bar]) fails Re
         and kept.effective == split.effective
         and not kept.has_ratio_of(split)
       :full => before.split_count == capacity
-      :factor_overflow => periods.overflows(before.periods(), split, @basis.time())
+      :factor_overflow => composing.overflows(before.periods(), split, @basis.time())
       :history_overflow(overflow) => overflow.index < history.size
         and before.would_overflow(split, history[overflow.index])
         and every i in 0..overflow.index { not before.would_overflow(split, history[i]) }
@@ -175,7 +179,7 @@ pub fn PricePath.add<capacity>(edit self, split: Split, history: [Bar]) fails Re
     fails Refused { reason: :duplicate | :conflict(_), .. }
   } else if before.split_count == capacity {
     fails Refused { reason: :full, .. }
-  } else if periods.overflows(before.periods(), split, @basis.time()) {
+  } else if composing.overflows(before.periods(), split, @basis.time()) {
     fails Refused { reason: :factor_overflow, .. }
   }
 
@@ -189,11 +193,11 @@ pub fn PricePath.add<capacity>(edit self, split: Split, history: [Bar]) fails Re
   if @split_count == capacity { fail Refused { split, reason: :full } }
 
   var slots = @slots
-  if not periods.compose_split(@periods(), split, @basis.time(), edit slots[..@split_count + 2]) {
+  if not composing.compose_split(@periods(), split, @basis.time(), edit slots[..@split_count + 2]) {
     fail Refused { split, reason: :factor_overflow }
   }
 
-  if periods.find_overflow(slots[..@split_count + 2], history) is some(index) {
+  if batch.find_overflow(slots[..@split_count + 2], history) is some(index) {
     prove every i in 0..index { not @would_overflow(split, history[i]) } by {
       factors.product_is_unique(
         periods.factor_at(slots[..@split_count + 2], history[i].time),
@@ -205,7 +209,7 @@ pub fn PricePath.add<capacity>(edit self, split: Split, history: [Bar]) fails Re
     fail Refused { split, reason: :history_overflow(BarOverflow { index }) }
   }
 
-  proof periods.composing_stays_exact(slots[..@split_count + 2], @periods(), split, @basis)
+  proof composing.composing_stays_exact(slots[..@split_count + 2], @periods(), split, @basis)
   @slots = slots
   @split_count += 1
 }
@@ -262,7 +266,7 @@ pub fn PricePath.adjust_bars<capacity>(self, bars: [Bar], edit out: [Bar]) fails
       and every i in 0..index { out[i].is_adjusted(bars[i], @factor_at(bars[i].time)) }
   }
 
-  if periods.adjust_bars(@periods(), bars, edit out) is some(index) { fail BarOverflow { index } }
+  if batch.adjust_bars(@periods(), bars, edit out) is some(index) { fail BarOverflow { index } }
 }
 
 spec fn PricePath.has_split_at<capacity>(self, time: Time) -> Bool {
