@@ -1,6 +1,6 @@
 // Takes a batch of bars through a path's periods, to adjust them or to see whether they'd fit.
 import ./holding
-import ./periods { Period, factor_at, find, is_exact, is_ordered, splits_of }
+import ./periods { Period, factor_at, find, has_exact_factors, is_ordered, splits_of }
 import ./prices { Bar }
 import ./split { Basis, Time }
 
@@ -50,7 +50,7 @@ pub fn find_overflow(periods: [Period], bars: [Bar]) -> Size? {
 pub proof fn overflow_is_first(periods: [Period], basis: Basis, bars: [Bar], index: Int) {
   spec splits = splits_of(periods)
 
-  require periods.size <= Size.max_items(), is_ordered(periods), is_exact(periods, basis)
+  require periods.size <= Size.max_items(), is_ordered(periods), has_exact_factors(periods, basis)
   require 0 <= index < bars.size, bars[index].overflows(factor_at(periods, bars[index].time))
   require every i in 0..index { not bars[i].overflows(factor_at(periods, bars[i].time)) }
 

@@ -177,7 +177,7 @@ pub fn PricePath.trim<capacity>(edit self, cutoff: Time) -> Size {
       not holding.is_factor_of(before.factor_at(cutoff), held[count..], @basis, cutoff)
     }
   } by {
-    trimming.dropping_keeps_factor(before.periods(), @basis, held.size - count, cutoff)
+    trimming.can_be_oldest_is_right(before.periods(), @basis, held.size - count, cutoff)
   }
 
   // The periods that stay keep their factors, and the oldest now reaches back through all time.

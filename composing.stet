@@ -3,7 +3,7 @@ import ./factor { Factor, has_product }
 import ./holding { is_factor_after, is_inserted }
 import ./multiplier { Multiplier }
 import ./periods {
-  Period, all_time, factor_at, find, has_split_at, is_exact, is_ordered, splits_of,
+  Period, all_time, factor_at, find, has_exact_factors, has_split_at, is_ordered, splits_of,
 }
 import ./split { Basis, NonzeroSplit, Split, Time }
 import ./timeline { is_timeline }
@@ -19,7 +19,7 @@ pub fn compose_all(splits: [NonzeroSplit], basis: Basis, edit out: [Period]) -> 
   claim if result is some(named) {
     holding.is_first_overflow(named, splits, basis)
   } else {
-    is_ordered(out) and splits_of(out) == splits and is_exact(out, basis)
+    is_ordered(out) and splits_of(out) == splits and has_exact_factors(out, basis)
   }
 
   in_basis = splits.partition_point(split => split.effective <= basis.time())
@@ -88,7 +88,7 @@ proof fn periods_after_are_exact(periods: [Period], splits: [Split], basis: Basi
     is_period_after(periods[at], splits, basis, splits.size - at)
   }
 
-  claim is_ordered(periods) and splits_of(periods) == splits and is_exact(periods, basis)
+  claim is_ordered(periods) and splits_of(periods) == splits and has_exact_factors(periods, basis)
 
   // A time's period follows just the splits that are in effect then.
   prove every time: Time {
@@ -195,10 +195,10 @@ proof fn pieces_keep_their_splits(after: [Period], before: [Period], split: Spli
 
 pub proof fn composing_stays_exact(after: [Period], before: [Period], split: Split, basis: Basis) {
   require before.size <= Size.max_items(), after.size <= Size.max_items()
-  require is_ordered(before), is_ordered(after), is_exact(before, basis), split.is_valid()
+  require is_ordered(before), is_ordered(after), has_exact_factors(before, basis), split.is_valid()
   require is_inserted(splits_of(after), splits_of(before), split)
   require is_composed(after, before, split, basis.time())
-  claim is_exact(after, basis)
+  claim has_exact_factors(after, basis)
 
   prove every time: Time {
     holding.is_factor_of(factor_at(after, time), splits_of(after), basis, time)

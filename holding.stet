@@ -347,7 +347,7 @@ proof fn equal_parts_cancel(a: Int, a_times: Int, b: Int, b_times: Int) {
 
 // The first `count` splits are in effect from `start`, which has the factor `first`. Any later
 // factor is still right without them just when they're all in the basis, or `first` is 1.
-pub proof fn dropping_keeps_factor(
+pub proof fn factor_without_oldest(
   splits: [Split],
   basis: Basis,
   count: Int,

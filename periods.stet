@@ -70,7 +70,7 @@ pub spec fn splits_of(periods: [Period]) -> [Split] {
 }
 
 // Whether the splits are valid, and the factor at every time is their exact product.
-pub spec fn is_exact(periods: [Period], basis: Basis) -> Bool {
+pub spec fn has_exact_factors(periods: [Period], basis: Basis) -> Bool {
   every split in splits_of(periods) { split.is_valid() } and every time: Time {
     holding.is_factor_of(factor_at(periods, time), splits_of(periods), basis, time)
   }

@@ -15,7 +15,7 @@ pub fn in_turn_and_composed(steps: [Factor], price: Ticks) -> (Ticks, Ticks?)? {
   var in_turn = price, composed = Factor.one()
   for step in steps {
     // The factors so far, composed, take the first price exactly to the current one.
-    invariant is_exact(composed, price, in_turn)
+    invariant needs_no_rounding(composed, price, in_turn)
 
     next = try step.apply(in_turn)
     if i128(next) * step.denominator != i128(in_turn) * step.numerator { return none }
@@ -28,7 +28,7 @@ pub fn in_turn_and_composed(steps: [Factor], price: Ticks) -> (Ticks, Ticks?)? {
   (in_turn, composed.apply(price))
 }
 
-spec fn is_exact(factor: Factor, price: Ticks, adjusted: Ticks) -> Bool {
+spec fn needs_no_rounding(factor: Factor, price: Ticks, adjusted: Ticks) -> Bool {
   adjusted * factor.denominator == price * factor.numerator
 }
 
@@ -40,12 +40,14 @@ proof fn exact_steps_compose(
   between: Ticks,
   last: Ticks,
 ) {
-  require product.is_product(a, b), is_exact(a, price, between), is_exact(b, between, last)
-  claim is_exact(product, price, last)
+  require product.is_product(a, b),
+    needs_no_rounding(a, price, between),
+    needs_no_rounding(b, between, last)
+  claim needs_no_rounding(product, price, last)
 }
 
 proof fn exact_price_is_kept(factor: Factor, price: Ticks, adjusted: Ticks) {
-  require is_exact(factor, price, adjusted)
+  require needs_no_rounding(factor, price, adjusted)
   require Int.min_value() <= price <= Int.max_value(),
     Int.min_value() <= adjusted <= Int.max_value()
   claim factor.apply(price) == adjusted

@@ -38,7 +38,7 @@ pub type PricePath<capacity> {
   slots: [Period; capacity + 1],
 } where split_count <= capacity
   claim periods.is_ordered(@slots[..@split_count + 1])
-  claim periods.is_exact(@slots[..@split_count + 1], @basis)
+  claim periods.has_exact_factors(@slots[..@split_count + 1], @basis)
 
 // Says which kind of change was refused, over which split, and why.
 pub data Refused { split: Split, reason: Reason, change: Change = :add }

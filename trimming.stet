@@ -1,7 +1,7 @@
 // Which of a path's oldest periods can go, without changing a later factor.
 import ./factor { Factor }
 import ./holding
-import ./periods { Period, all_time, factor_at, find, is_exact, is_ordered, splits_of }
+import ./periods { Period, all_time, factor_at, find, has_exact_factors, is_ordered, splits_of }
 import ./split { Basis, Time }
 
 // Returns the position of the oldest period that a trim at this cutoff has to keep.
@@ -23,24 +23,24 @@ pub fn oldest_needed(periods: [Period], cutoff: Time, basis: Time) -> Size {
   periods.size - 1
 }
 
-// Whether the splits up to this period's own can go, as `dropping_keeps_factor` shows.
+// Whether the splits up to this period's own can go, as `can_be_oldest_is_right` shows.
 pub spec fn can_be_oldest(period: Period, basis: Time) -> Bool {
   period.opening.effective <= basis or period.multiplier.factor == Factor.one()
 }
 
 // Without the splits up to a period's own, the factor at a later time is still right just when that
 // period can be the oldest.
-pub proof fn dropping_keeps_factor(periods: [Period], basis: Basis, at: Int, time: Time) {
+pub proof fn can_be_oldest_is_right(periods: [Period], basis: Basis, at: Int, time: Time) {
   spec splits = splits_of(periods)
   spec start = periods[at].opening.effective
 
-  require periods.size <= Size.max_items(), is_ordered(periods), is_exact(periods, basis)
+  require periods.size <= Size.max_items(), is_ordered(periods), has_exact_factors(periods, basis)
   require 0 <= at < periods.size, start <= time <= Int.max_value()
 
   claim holding.is_factor_of(factor_at(periods, time), splits[splits.size - at..], basis, time)
     == can_be_oldest(periods[at], basis.time())
 
-  holding.dropping_keeps_factor(
+  holding.factor_without_oldest(
     splits,
     basis,
     splits.size - at,
@@ -55,12 +55,12 @@ pub proof fn trimming_stays_exact(after: [Period], before: [Period], basis: Basi
   spec last = after.size - 1
   spec start = before[last].opening.effective
 
-  require before.size <= Size.max_items(), is_ordered(before), is_exact(before, basis)
+  require before.size <= Size.max_items(), is_ordered(before), has_exact_factors(before, basis)
   require 1 <= after.size <= before.size, can_be_oldest(before[last], basis.time())
   require every at in 0..last { after[at] == before[at] }
   require after[last] == Period { ..before[last], opening: all_time().opening }
 
-  claim is_ordered(after) and is_exact(after, basis)
+  claim is_ordered(after) and has_exact_factors(after, basis)
   claim splits_of(after) == splits_of(before)[before.size - after.size..]
   claim every time: Time {
     factor_at(after, time) == factor_at(before, max(time, start))
@@ -72,7 +72,7 @@ pub proof fn trimming_stays_exact(after: [Period], before: [Period], basis: Basi
     holding.is_factor_of(factor_at(after, time), splits_of(after), basis, time)
   } by {
     prove factor_at(after, time) == factor_at(before, max(time, start))
-    dropping_keeps_factor(before, basis, last, max(time, start))
+    can_be_oldest_is_right(before, basis, last, max(time, start))
     if time < start {
       holding.factor_lasts(factor_at(after, time), splits_of(after), basis, 0, start)
     }
