@@ -131,7 +131,9 @@ pub fn PricePath.reload<capacity>(edit self, entries: [Split], history: [Bar]) -
   claim if fails Refused(refused) {
     refused.change is :reload
       and (refused.is_first_bad_entry(entries, capacity)
-        or is_loadable(entries, capacity) and refused.is_overflow_of(wanted, @basis, history))
+        or is_loadable(entries, capacity)
+          and refused.reason.is_overflow_of(wanted, @basis, history)
+          and is_cause(refused.split, refused.reason, wanted, @basis, history))
   }
 
   // No entry is lost, and nothing else is held.
@@ -142,7 +144,9 @@ pub fn PricePath.reload<capacity>(edit self, entries: [Split], history: [Bar]) -
 
   var buffer = [periods.all_time().opening; capacity]
   count = collect(entries, edit buffer)
-  @replace_splits(buffer[..count], history)
+  @replace_splits(buffer[..count], history) catch overflow {
+    fail Refused { change: :reload, split: overflow.cause, reason: overflow.reason }
+  }
 }
 
 // Drops the splits at or before `cutoff`, which is the earliest time that the caller still has
@@ -190,39 +194,6 @@ pub fn PricePath.trim<capacity>(edit self, cutoff: Time) -> Size {
   dropped
 }
 
-// Writes a reload's splits to the start of `buffer`, with the oldest first, and returns how many
-// there are.
-fn collect(entries: [Split], edit buffer: [NonzeroSplit]) -> Size fails Refused {
-  claim if succeeds { result <= buffer.size }
-  claim if succeeds { buffer[..result] == timeline.of_entries(entries) }
-  claim if succeeds {
-    is_loadable(entries, buffer.size) and timeline.is_timeline(buffer[..result])
-  }
-
-  claim if fails Refused(refused) {
-    refused.change is :reload and refused.is_first_bad_entry(entries, buffer.size)
-  }
-
-  var count: Size = 0
-  for at, split in entries {
-    invariant count <= buffer.size and buffer[..count] == timeline.of_entries(entries[..at])
-    invariant timeline.is_timeline(buffer[..count])
-    invariant is_loadable(entries[..at], buffer.size)
-
-    if not split.is_valid() { fail Refused { change: :reload, split, reason: :invalid } }
-    if timeline.find(buffer[..count], split.effective) is some(earlier) {
-      if earlier.has_ratio_of(split) { continue }
-      fail Refused { change: :reload, split, reason: :conflict(earlier) }
-    }
-
-    if count == buffer.size { fail Refused { change: :reload, split, reason: :full } }
-    count += 1
-    timeline.insert(edit buffer[..count], split)
-  }
-
-  count
-}
-
 // Returns why a split isn't one that the path holds, or none if it is.
 fn PricePath.mismatch<capacity>(self, split: Split) -> Reason? {
   claim (result is none) == timeline.has_match(@splits(), split)
@@ -237,27 +208,44 @@ fn PricePath.mismatch<capacity>(self, split: Split) -> Reason? {
   if held.has_ratio_of(split) { none } else { :conflict(held) }
 }
 
+// Whether this is why a split matches none of those that are held.
+spec fn Reason.is_mismatch_of(self, split: Split, held: [Split]) -> Bool {
+  match self {
+    :invalid => not split.is_valid()
+    :not_held => split.is_valid() and not timeline.has_time(held, split.effective)
+    :conflict(other) => split.is_valid()
+      and held.has(other)
+      and other.effective == split.effective
+      and not other.has_ratio_of(split)
+    else => false
+  }
+}
+
+// What would overflow under a list of splits, and which of them that's put down to. Only a reload
+// names that one, since the other changes name the split that they were given.
+type Overflow { cause: Split, reason: Reason }
+
 // Leaves the path with just these splits, which have the oldest first, unless something overflows.
-// It refuses as a reload does, so the other changes put their own names on its refusal.
 fn PricePath.replace_splits<capacity>(edit self, wanted: [NonzeroSplit], history: [Bar]) -> Span?
-    fails Refused {
+    fails Overflow {
   require wanted.size <= capacity
   proved require timeline.is_timeline(wanted)
   claim if fails { identical(self, old self) }
   claim if succeeds { @is_result_of(old self, wanted, history, result) }
-  claim if fails Refused(refused) {
-    refused.change is :reload and refused.is_overflow_of(wanted, @basis, history)
+  claim if fails Overflow { cause, reason } {
+    reason.is_overflow_of(wanted, @basis, history)
+      and is_cause(cause, reason, wanted, @basis, history)
   }
 
   var slots = [periods.all_time(); capacity + 1]
-  if composing.compose_all(wanted, @basis, edit slots[..wanted.size + 1]) is some(split) {
-    fail Refused { change: :reload, split, reason: :factor_overflow }
+  if composing.compose_all(wanted, @basis, edit slots[..wanted.size + 1]) is some(cause) {
+    fail Overflow { cause, reason: :factor_overflow }
   }
 
   if batch.find_overflow(slots[..wanted.size + 1], history) is some(index) {
     proof batch.overflow_is_first(slots[..wanted.size + 1], @basis, history, index)
-    split = listing.nearest_split(slots[..wanted.size + 1], history[index].time, @basis.time())
-    fail Refused { change: :reload, split, reason: :history_overflow(BarOverflow { index }) }
+    cause = listing.nearest_split(slots[..wanted.size + 1], history[index].time, @basis.time())
+    fail Overflow { cause, reason: :history_overflow(BarOverflow { index }) }
   }
 
   changed = span.of_change(@periods(), slots[..wanted.size + 1])
@@ -281,19 +269,6 @@ spec fn PricePath.is_result_of<capacity>(
     and every bar in history { not bar.overflows(@factor_at(bar.time)) }
 }
 
-// Whether this is why a split matches none of those that are held.
-spec fn Reason.is_mismatch_of(self, split: Split, held: [Split]) -> Bool {
-  match self {
-    :invalid => not split.is_valid()
-    :not_held => split.is_valid() and not timeline.has_time(held, split.effective)
-    :conflict(other) => split.is_valid()
-      and held.has(other)
-      and other.effective == split.effective
-      and not other.has_ratio_of(split)
-    else => false
-  }
-}
-
 // Whether this is the first thing that overflows under these splits, with factors ahead of bars.
 spec fn Reason.is_overflow_of(self, wanted: [Split], basis: Basis, history: [Bar]) -> Bool {
   factors_fit = every time: Time { holding.has_factor(wanted, basis, time) }
@@ -307,37 +282,18 @@ spec fn Reason.is_overflow_of(self, wanted: [Split], basis: Basis, history: [Bar
   }
 }
 
-// The same, and that the refusal names the split that a reload should.
-spec fn Refused.is_overflow_of(self, wanted: [Split], basis: Basis, history: [Bar]) -> Bool {
-  @reason.is_overflow_of(wanted, basis, history)
-    and if @reason is :history_overflow(overflow) {
-      timeline.is_nearest(@split, wanted, history[overflow.index].time, basis.time())
-    } else {
-      holding.is_first_overflow(@split, wanted, basis)
-    }
-}
-
-// Whether every entry is valid and has the ratio of the first at its time, and there's room for
-// them.
-spec fn is_loadable(entries: [Split], room: Int) -> Bool {
-  kept = timeline.of_entries(entries)
-  kept.size <= room and every entry in entries { timeline.has_match(kept, entry) }
-}
-
-// Whether the refusal names the first entry that can't be loaded, and says why it can't.
-spec fn Refused.is_first_bad_entry(self, entries: [Split], room: Int) -> Bool {
-  any at in 0..entries.size {
-    entries[at] == @split
-      and is_loadable(entries[..at], room)
-      and @is_bad_after(timeline.of_entries(entries[..at]), room)
-  }
-}
-
-spec fn Refused.is_bad_after(self, kept: [Split], room: Int) -> Bool {
-  match @reason {
-    :invalid | :conflict(_) => @reason.is_mismatch_of(@split, kept)
-    :full =>
-      @split.is_valid() and not timeline.has_time(kept, @split.effective) and kept.size == room
-    else => false
+// Whether this is the split that NOTES.md puts such an overflow down to.
+spec fn is_cause(
+  cause: Split,
+  reason: Reason,
+  wanted: [Split],
+  basis: Basis,
+  history: [Bar],
+) -> Bool {
+  if reason is :history_overflow(overflow) {
+    overflow.index < history.size
+      and timeline.is_nearest(cause, wanted, history[overflow.index].time, basis.time())
+  } else {
+    holding.is_first_overflow(cause, wanted, basis)
   }
 }

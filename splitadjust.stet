@@ -4,7 +4,7 @@
 
 pub module
 
-part changes
+part changes, entries
 
 // No data from a feed may bring down a market-data handler.
 must not panic
