@@ -1,9 +1,68 @@
-// Changes to the splits that a path already holds.
+// The changes that can be made to a path's splits.
 //
-// Each but `trim` lists the splits that the path would end up with, and works out every factor
-// again from those. So no overflow can come from a step on the way, and nothing is left of the old
-// splits.
+// Each but `trim` checks what it was given, and then builds the periods of the splits that it wants
+// in a second buffer. The path only takes those if nothing overflows in them, so no overflow can
+// come from a step on the way, and a refusal changes nothing.
 part of splitadjust
+
+// Composes a split onto the path. Splits may arrive in any order. A refusal changes nothing.
+//
+// `history` is the raw bars that have to stay adjustable, so the split is refused if one of them
+// would overflow. A caller that keeps no bars passes `[]`.
+pub fn PricePath.add<capacity>(edit self, split: Split, history: [Bar]) fails Refused {
+  spec before = old self
+  spec is_new = split.is_valid() and not timeline.has_time(before.splits(), split.effective)
+  spec wanted = timeline.with_split(before.splits(), split)
+
+  claim never allocates
+  claim never frees
+  claim terminates
+  claim if fails { identical(self, before) }
+  claim if succeeds { is_new and @is_result_of(before, wanted, history) }
+  claim if fails Refused(refused) { refused.change is :add and refused.split == split }
+  claim if fails Refused(refused) {
+    if timeline.has_match(before.splits(), split) {
+      refused.reason is :duplicate
+    } else if not is_new {
+      refused.reason.is_mismatch_of(split, before.splits())
+    } else if before.split_count == capacity {
+      refused.reason is :full
+    } else {
+      refused.reason.is_overflow_of(wanted, @basis, history)
+    }
+  }
+
+  // The split is kept as it was given, and no other is lost or made up.
+  claim if succeeds {
+    @split_count == before.split_count + 1 and every other: Split {
+      @splits().has(other) == (other == split or before.splits().has(other))
+    }
+  }
+
+  // It's applied once, to the factor that each time had.
+  claim if succeeds {
+    composing.is_composed(@periods(), before.periods(), split, @basis.time())
+  }
+
+  // A new split is one that couldn't be taken out, for just the reason that it isn't held.
+  reason: Reason = @mismatch(split) else :duplicate
+  if reason is not :not_held { fail Refused { change: :add, split, reason } }
+  if @split_count == capacity { fail Refused { change: :add, split, reason: :full } }
+
+  // This doesn't go through `replace_splits`, which would be slower. `compose_split` says why.
+  var slots = @slots
+  if not composing.compose_split(@periods(), split, @basis, edit slots[..@split_count + 2]) {
+    fail Refused { change: :add, split, reason: :factor_overflow }
+  }
+
+  if batch.find_overflow(slots[..@split_count + 2], history) is some(index) {
+    proof batch.overflow_is_first(slots[..@split_count + 2], @basis, history, index)
+    fail Refused { change: :add, split, reason: :history_overflow(BarOverflow { index }) }
+  }
+
+  @slots = slots
+  @split_count += 1
+}
 
 // Removes the split that has this time and ratio. Returns the first and last times whose factor has
 // changed, or none if none has. A refusal changes nothing.
@@ -19,7 +78,8 @@ pub fn PricePath.withdraw<capacity>(edit self, split: Split, history: [Bar]) -> 
   claim never frees
   claim terminates
   claim if fails { identical(self, before) }
-  claim if succeeds { is_held and @is_result_of(before, wanted, history, result) }
+  claim if succeeds { is_held and @is_result_of(before, wanted, history) }
+  claim if succeeds { span.is_span_of(result, before.periods(), @periods()) }
   claim if fails Refused(refused) {
     refused.change is :withdraw
       and refused.split == split
@@ -65,7 +125,8 @@ pub fn PricePath.correct<capacity>(
   claim never frees
   claim terminates
   claim if fails { identical(self, before) }
-  claim if succeeds { is_held and @is_result_of(before, wanted, history, result) }
+  claim if succeeds { is_held and @is_result_of(before, wanted, history) }
+  claim if succeeds { span.is_span_of(result, before.periods(), @periods()) }
   claim if fails Refused(refused) {
     refused.change is :correct and refused.split == if is_held { replacement } else { split }
   }
@@ -125,9 +186,10 @@ pub fn PricePath.reload<capacity>(edit self, entries: [Split], history: [Bar]) -
   claim terminates
   claim if fails { identical(self, before) }
   claim if succeeds {
-    is_loadable(entries, capacity) and @is_result_of(before, wanted, history, result)
+    is_loadable(entries, capacity) and @is_result_of(before, wanted, history)
   }
 
+  claim if succeeds { span.is_span_of(result, before.periods(), @periods()) }
   claim if fails Refused(refused) {
     refused.change is :reload
       and (refused.is_first_bad_entry(entries, capacity)
@@ -231,7 +293,8 @@ fn PricePath.replace_splits<capacity>(edit self, wanted: [NonzeroSplit], history
   require wanted.size <= capacity
   proved require timeline.is_timeline(wanted)
   claim if fails { identical(self, old self) }
-  claim if succeeds { @is_result_of(old self, wanted, history, result) }
+  claim if succeeds { @is_result_of(old self, wanted, history) }
+  claim if succeeds { span.is_span_of(result, (old self).periods(), @periods()) }
   claim if fails Overflow { cause, reason } {
     reason.is_overflow_of(wanted, @basis, history)
       and is_cause(cause, reason, wanted, @basis, history)
@@ -254,18 +317,15 @@ fn PricePath.replace_splits<capacity>(edit self, wanted: [NonzeroSplit], history
   changed
 }
 
-// Whether a path now has just the wanted splits on its old basis, with all of the history in range,
-// and `changed` is the span of that change.
+// Whether a path now has just the wanted splits on its old basis, with all of the history in range.
 spec fn PricePath.is_result_of<capacity>(
   self,
   before: PricePath<capacity>,
   wanted: [Split],
   history: [Bar],
-  changed: Span?,
 ) -> Bool {
   @basis == before.basis
     and @splits() == wanted
-    and span.is_span_of(changed, before.periods(), @periods())
     and every bar in history { not bar.overflows(@factor_at(bar.time)) }
 }
 

@@ -125,15 +125,6 @@ pub proof fn same_value_is_equal(a: Factor, b: Factor, numerator: Int, denominat
   divisors.lowest_terms_are_least(b.numerator, b.denominator, a.numerator, a.denominator)
 }
 
-pub proof fn product_is_unique(product: Factor, a: Factor, b: Factor) {
-  require product.is_product(a, b)
-  claim every other: Factor {
-    if other.is_product(a, b) { other == product }
-  } by {
-    same_value_is_equal(other, product, a.numerator * b.numerator, a.denominator * b.denominator)
-  }
-}
-
 // Once each numerator has been cancelled against the other denominator, what's left multiplies to
 // the product in lowest terms.
 proof fn cancelled_product(a: Factor, b: Factor, left: Factor, right: Factor) {

@@ -73,11 +73,6 @@ pub spec fn product(numbers: [Int]) -> Int {
   product(numbers[..numbers.size - 1]) * last
 }
 
-// Whether `after` is `before` with the split put in somewhere.
-pub spec fn is_inserted(after: [Split], before: [Split], split: Split) -> Bool {
-  any at in 0..=before.size { after == before[..at] + [split] + before[at..] }
-}
-
 proof fn product_without(numbers: [Int], at: Int) {
   require 0 <= at < numbers.size
   claim product(numbers) == product(numbers.without(at)) * numbers[at]
@@ -85,53 +80,55 @@ proof fn product_without(numbers: [Int], at: Int) {
   if at < numbers.size - 1 { product_without(numbers[..numbers.size - 1], at) }
 }
 
-// A split multiplies the holding in the same way wherever it goes in the list.
-proof fn inserted_shares(after: [Split], before: [Split], split: Split, basis: Basis, time: Time) {
-  require is_inserted(after, before, split)
-  claim shares_at(after, time) == shares_at(before, time) * split.shares_at(time)
-  claim shares_on(after, basis) == shares_on(before, basis) * split.shares_on(basis)
+// A split multiplies the holding in the same way wherever it is in the list.
+proof fn shares_without(splits: [Split], at: Int, basis: Basis, time: Time) {
+  spec others = splits.without(at)
 
-  prove every at in 0..=before.size {
-    if after == before[..at] + [split] + before[at..] {
-      shares_at(after, time) == shares_at(before, time) * split.shares_at(time)
-        and shares_on(after, basis) == shares_on(before, basis) * split.shares_on(basis)
-    }
-  } by {
-    product_without(after.map(each => each.shares_at(time)), at)
-    product_without(after.map(each => each.shares_on(basis)), at)
-    prove after.map(each => each.shares_at(time)).without(at)
-      == before.map(each => each.shares_at(time))
-    prove after.map(each => each.shares_on(basis)).without(at)
-      == before.map(each => each.shares_on(basis))
-  }
+  require 0 <= at < splits.size
+
+  claim shares_at(splits, time) == shares_at(others, time) * splits[at].shares_at(time)
+  claim shares_on(splits, basis) == shares_on(others, basis) * splits[at].shares_on(basis)
+
+  at_time = splits.map(split => split.shares_at(time))
+  product_without(at_time, at)
+  prove at_time.without(at) == others.map(split => split.shares_at(time))
+
+  on_basis = splits.map(split => split.shares_on(basis))
+  product_without(on_basis, at)
+  prove on_basis.without(at) == others.map(split => split.shares_on(basis))
 }
 
-// Composing a split's effect onto the factor of some splits gives the factor of them all.
-pub proof fn composed_is_factor(
-  after: [Split],
-  before: [Split],
+// With a new split, the factor is the one without it times the split's effect, and no other.
+pub proof fn new_split_composes(
+  held: [Split],
   split: Split,
   basis: Basis,
   time: Time,
-  composed: Factor,
   earlier: Factor,
 ) {
-  require Int.min_value() <= time <= Int.max_value()
-  require split.is_valid(), is_inserted(after, before, split)
-  require is_factor_of(earlier, before, basis, time)
-  require composed.is_product(earlier, split.effect(time, basis.time()))
-  claim is_factor_of(composed, after, basis, time)
+  spec splits = timeline.with_split(held, split)
+  spec effect = split.effect(time, basis.time())
 
-  inserted_shares(after, before, split, basis, time)
-  ratios_multiply(
-    composed,
-    earlier,
-    split.effect(time, basis.time()),
-    shares_at(before, time),
-    shares_on(before, basis),
-    split.shares_at(time),
-    split.shares_on(basis),
-  )
+  require Int.min_value() <= time <= Int.max_value()
+  require is_timeline(held), split.is_valid(), is_factor_of(earlier, held, basis, time)
+
+  claim every later: Factor {
+    later.is_product(earlier, effect) == is_factor_of(later, splits, basis, time)
+  } by {
+    at = timeline.place_of(held, split.effective)
+    prove splits.without(at) == held and splits[at] == split
+    shares_without(splits, at, basis, time)
+    shares_are_positive(held, basis)
+    ratios_multiply(
+      later,
+      earlier,
+      effect,
+      shares_at(held, time),
+      shares_on(held, basis),
+      split.shares_at(time),
+      split.shares_on(basis),
+    )
+  }
 }
 
 proof fn ratios_multiply(
@@ -143,13 +140,12 @@ proof fn ratios_multiply(
   b_top: Int,
   b_bottom: Int,
 ) {
-  require composed.is_product(a, b)
-  require a.numerator * a_bottom == a.denominator * a_top
-  require b.numerator * b_bottom == b.denominator * b_top
-  claim composed.numerator * (a_bottom * b_bottom) == composed.denominator * (a_top * b_top)
+  require a_bottom >= 1, a.numerator * a_bottom == a.denominator * a_top
+  require b_bottom >= 1, b.numerator * b_bottom == b.denominator * b_top
+  claim composed.is_product(a, b)
+    == (composed.numerator * (a_bottom * b_bottom) == composed.denominator * (a_top * b_top))
 
-  difference = composed.numerator * (a_bottom * b_bottom) - composed.denominator * (a_top * b_top)
-  prove difference * (a.denominator * b.denominator) == 0
+  ratio_steps(composed, a, b, a_top * b_top, a_top * b_bottom, a_bottom * b_bottom, b_top, b_bottom)
 }
 
 pub proof fn shares_are_positive(splits: [Split], basis: Basis) {
@@ -385,7 +381,8 @@ proof fn in_turn_keeps_worth(splits: [Split], basis: Basis, time: Time, price: I
   split = splits.last() else return
   earlier = splits[..splits.size - 1]
   in_turn_keeps_worth(earlier, basis, time, price)
-  inserted_shares(splits, earlier, split, basis, time)
+  prove splits.without(splits.size - 1) == earlier
+  shares_without(splits, splits.size - 1, basis, time)
   between = in_turn(earlier, basis, time, price) else return
   ticks = in_turn(splits, basis, time, price) else return
   prove ticks * split.shares_on(basis) == between * split.shares_at(time)

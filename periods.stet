@@ -52,16 +52,12 @@ pub fn factor_at(periods: [Period], time: Time) -> Factor {
 // Each period has some time in it, and together they cover all time.
 pub spec fn is_ordered(periods: [Period]) -> Bool {
   periods.size >= 1
-    and periods[periods.size - 1].opening.effective == Int.min_value()
+    and periods[periods.size - 1].opening == all_time().opening
     and every older in 0..periods.size {
       every newer in 0..older {
         periods[older].opening.effective < periods[newer].opening.effective
       }
     }
-}
-
-pub spec fn has_split_at(periods: [Period], time: Time) -> Bool {
-  any period in periods { period.opening.effective == time }
 }
 
 // The splits that open the periods, with the oldest first.

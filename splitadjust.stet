@@ -120,100 +120,6 @@ pub fn PricePath.splits<capacity>(self) -> List<Split> {
   List.filled_by(@split_count, i => @slots[@split_count - 1 - i].opening)
 }
 
-// Composes a split onto the path. Splits may arrive in any order. A refusal changes nothing.
-//
-// `history` is the raw bars that have to stay adjustable, so the split is refused if one of them
-// would overflow. A caller that keeps no bars passes `[]`.
-pub fn PricePath.add<capacity>(edit self, split: Split, history: [Bar]) fails Refused {
-  spec before = old self
-
-  claim never allocates
-  claim never frees
-  claim terminates
-  claim if fails { identical(self, before) }
-  claim if fails Refused(refused) { refused.split == split and refused.change is :add }
-  claim if succeeds {
-    @basis == before.basis and @split_count == before.split_count + 1
-  }
-
-  // The split is kept just as it was given, and so are those that were there.
-  claim if succeeds { holding.is_inserted(@splits(), before.splits(), split) }
-
-  claim if succeeds {
-    composing.is_composed(@periods(), before.periods(), split, @basis.time())
-  }
-
-  claim if succeeds {
-    every bar in history { not bar.overflows(@factor_at(bar.time)) }
-  }
-
-  // No split is applied twice, and none is refused without a cause.
-  claim if succeeds {
-    not before.has_split_at(split.effective) and every time: Time {
-      @has_split_at(time) == (time == split.effective or before.has_split_at(time))
-    }
-  }
-
-  claim if fails Refused(refused) {
-    match refused.reason {
-      :invalid => not split.is_valid()
-      :not_held => false
-      :duplicate => any kept in before.splits() {
-        kept.effective == split.effective and kept.has_ratio_of(split)
-      }
-      :conflict(kept) => before.splits().has(kept)
-        and kept.effective == split.effective
-        and not kept.has_ratio_of(split)
-      :full => before.split_count == capacity
-      :factor_overflow => composing.overflows(before.periods(), split, @basis.time())
-      :history_overflow(overflow) => overflow.index < history.size
-        and before.would_overflow(split, history[overflow.index])
-        and every i in 0..overflow.index { not before.would_overflow(split, history[i]) }
-    }
-  }
-
-  // Of several causes, a refusal gives the first that `Reason` lists.
-  claim if not split.is_valid() {
-    fails Refused { reason: :invalid, .. }
-  } else if before.has_split_at(split.effective) {
-    fails Refused { reason: :duplicate | :conflict(_), .. }
-  } else if before.split_count == capacity {
-    fails Refused { reason: :full, .. }
-  } else if composing.overflows(before.periods(), split, @basis.time()) {
-    fails Refused { reason: :factor_overflow, .. }
-  }
-
-  if not split.is_valid() { fail Refused { split, reason: :invalid } }
-  previous = @period_at(split.effective).opening
-  if previous.effective == split.effective {
-    reason: Reason = if previous.has_ratio_of(split) { :duplicate } else { :conflict(previous) }
-    fail Refused { split, reason }
-  }
-
-  if @split_count == capacity { fail Refused { split, reason: :full } }
-
-  var slots = @slots
-  if not composing.compose_split(@periods(), split, @basis.time(), edit slots[..@split_count + 2]) {
-    fail Refused { split, reason: :factor_overflow }
-  }
-
-  if batch.find_overflow(slots[..@split_count + 2], history) is some(index) {
-    prove every i in 0..index { not @would_overflow(split, history[i]) } by {
-      factors.product_is_unique(
-        periods.factor_at(slots[..@split_count + 2], history[i].time),
-        @factor_at(history[i].time),
-        split.effect(history[i].time, @basis.time()),
-      )
-    }
-
-    fail Refused { split, reason: :history_overflow(BarOverflow { index }) }
-  }
-
-  proof composing.composing_stays_exact(slots[..@split_count + 2], @periods(), split, @basis)
-  @slots = slots
-  @split_count += 1
-}
-
 // Restates one raw price, such as a trade's, on the path's basis.
 pub fn PricePath.adjust_price<capacity>(self, time: Time, price: Ticks) -> Ticks
     fails PriceOverflow {
@@ -267,16 +173,4 @@ pub fn PricePath.adjust_bars<capacity>(self, bars: [Bar], edit out: [Bar]) fails
   }
 
   if batch.adjust_bars(@periods(), bars, edit out) is some(index) { fail BarOverflow { index } }
-}
-
-spec fn PricePath.has_split_at<capacity>(self, time: Time) -> Bool {
-  periods.has_split_at(@periods(), time)
-}
-
-// Whether a bar would overflow once the split had been composed onto its factor.
-spec fn PricePath.would_overflow<capacity>(self, split: Split, bar: Bar) -> Bool {
-  split.is_valid() and any factor: Factor {
-    factor.is_product(@factor_at(bar.time), split.effect(bar.time, @basis.time()))
-      and bar.overflows(factor)
-  }
 }

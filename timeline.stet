@@ -88,7 +88,7 @@ spec fn is_between(split: Split, a: Time, b: Time) -> Bool {
   min(a, b) < split.effective <= max(a, b)
 }
 
-spec fn place_of(splits: [Split], time: Time) -> Int {
+pub spec fn place_of(splits: [Split], time: Time) -> Int {
   splits.find_where(split => split.effective >= time) else splits.size
 }
 
