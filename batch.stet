@@ -9,7 +9,10 @@ pub fn adjust_bars(periods: [Period], bars: [Bar], edit out: [Bar]) -> Size? {
   require periods.size >= 1, out.size == bars.size
   proved require is_ordered(periods)
   spec written = result else bars.size
+
+  // For importers: a caller may look up the bar that overflowed.
   claim if result is some(bad) { bad < bars.size }
+
   claim if result is some(bad) { bars[bad].overflows(factor_at(periods, bars[bad].time)) }
   claim every i in 0..written {
     out[i].is_adjusted(bars[i], factor_at(periods, bars[i].time))
@@ -37,7 +40,10 @@ pub fn adjust_bars(periods: [Period], bars: [Bar], edit out: [Bar]) -> Size? {
 // Returns the index of the first bar that would overflow if it were adjusted.
 pub fn find_overflow(periods: [Period], bars: [Bar]) -> Size? {
   require periods.size >= 1
+
+  // For importers: `replace_splits` looks up the bar that overflowed.
   claim if result is some(bad) { bad < bars.size }
+
   claim if result is some(bad) { bars[bad].overflows(factor_at(periods, bars[bad].time)) }
   claim every i in 0..(result else bars.size) {
     not bars[i].overflows(factor_at(periods, bars[i].time))

@@ -99,7 +99,7 @@ pub fn PricePath.withdraw<capacity>(edit self, split: Split, history: [Bar]) -> 
 
   if @mismatch(split) is some(reason) { fail Refused { change: :withdraw, split, reason } }
 
-  var buffer = [periods.all_time().opening; capacity]
+  var buffer = [timeline.filler; capacity]
   edit kept = buffer[..@split_count - 1]
   listing.list_others(@periods(), split.effective, edit kept)
   @replace_splits(kept, history) catch overflow {
@@ -159,7 +159,7 @@ pub fn PricePath.correct<capacity>(
     fail Refused { change: :correct, split: replacement, reason: :invalid }
   }
 
-  var buffer = [periods.all_time().opening; capacity]
+  var buffer = [timeline.filler; capacity]
   edit others = buffer[..@split_count - 1]
   listing.list_others(@periods(), split.effective, edit others)
   if timeline.find(others, replacement.effective) is some(other) {
@@ -204,7 +204,7 @@ pub fn PricePath.reload<capacity>(edit self, entries: [Split], history: [Bar]) -
       and every held in @splits() { entries.has(held) }
   }
 
-  var buffer = [periods.all_time().opening; capacity]
+  var buffer = [timeline.filler; capacity]
   count = collect(entries, edit buffer)
   @replace_splits(buffer[..count], history) catch overflow {
     fail Refused { change: :reload, split: overflow.cause, reason: overflow.reason }
@@ -249,7 +249,7 @@ pub fn PricePath.trim<capacity>(edit self, cutoff: Time) -> Size {
   // The periods that stay keep their factors, and the oldest now reaches back through all time.
   kept = trimming.oldest_needed(@periods(), cutoff, @basis.time())
   dropped = @split_count - kept
-  @slots[kept].opening = periods.all_time().opening
+  @slots[kept].opening = periods.start_of_time
   @slots[kept + 1..].fill(periods.all_time())
   @split_count = kept
   proof trimming.trimming_stays_exact(@slots[..kept + 1], before.periods(), @basis)
@@ -263,7 +263,7 @@ fn PricePath.mismatch<capacity>(self, split: Split) -> Reason? {
 
   if not split.is_valid() { return :invalid }
 
-  // This shows the checker that a caller has a split to take out, even at capacity 0.
+  // For importers: this shows that there's a split to take out, even at capacity 0.
   if @split_count == 0 { return :not_held }
   held = @period_at(split.effective).opening
   if held.effective != split.effective { return :not_held }

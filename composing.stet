@@ -5,8 +5,10 @@
 import ./factor { Factor }
 import ./holding { is_factor_after }
 import ./multiplier { Multiplier }
-import ./periods { Period, all_time, factor_at, find, has_exact_factors, is_ordered, splits_of }
-import ./split { Basis, NonzeroSplit, Split, Time }
+import ./periods {
+  Period, factor_at, find, has_exact_factors, is_ordered, splits_of, start_of_time,
+}
+import ./split { Basis, NonzeroSplit, Split, Time, effect_of, to_new_shares, to_old_shares }
 import ./timeline { has_time, is_timeline, with_split }
 
 // Writes to `out` the periods of a whole list of splits, which has the oldest first. If a factor
@@ -40,11 +42,7 @@ pub fn compose_all(splits: [NonzeroSplit], basis: Basis, edit out: [Period]) -> 
 
     split = splits[at]
     proof holding.factor_steps_outward(splits, basis, at, factor)
-
-    // A split has the same effect at every time before it.
-    effect = split.effect(Int.min_value(), basis.time())
-    prove effect == split.effect(split.time_beyond(basis), basis.time())
-    factor = factor.compose(effect) else return split
+    factor = factor.compose(to_new_shares(split)) else return split
     out[splits.size - at] = period_after(splits, at, factor)
   }
 
@@ -60,7 +58,7 @@ pub fn compose_all(splits: [NonzeroSplit], basis: Basis, edit out: [Period]) -> 
 
     split = splits[at]
     proof holding.factor_steps_outward(splits, basis, at, factor)
-    factor = factor.compose(split.effect(split.effective, basis.time())) else return split
+    factor = factor.compose(to_old_shares(split)) else return split
     out[splits.size - at - 1] = period_after(splits, at + 1, factor)
   }
 
@@ -72,7 +70,7 @@ pub fn compose_all(splits: [NonzeroSplit], basis: Basis, edit out: [Period]) -> 
 fn period_after(splits: [NonzeroSplit], count: Size, factor: Factor) -> Period {
   require count <= splits.size
 
-  opening = if count == 0 { all_time().opening } else { splits[count - 1] }
+  opening = if count == 0 { start_of_time } else { splits[count - 1] }
   Period { opening, multiplier: Multiplier(factor) }
 }
 
@@ -113,14 +111,14 @@ pub fn compose_split(periods: [Period], split: Split, basis: Basis, edit out: [P
     time = opening.effective
     prove source.multiplier.factor == factor_at(periods, time)
     proof holding.new_split_composes(held, split, basis, time, source.multiplier.factor)
-    factor = source.multiplier.factor.compose(split.effect(time, basis_time)) else return false
+    factor = source.multiplier.factor.compose(effect_of(split, time, basis_time)) else return false
     proof holding.factor_lasts(factor, wanted, basis, wanted.size - at, time)
     out[at] = Period { opening, multiplier: Multiplier(factor) }
   }
 
   proof periods_after_are_exact(out, wanted, basis)
   prove every time: Time {
-    factor_at(out, time).is_product(factor_at(periods, time), split.effect(time, basis_time))
+    factor_at(out, time).is_product(factor_at(periods, time), effect_of(split, time, basis_time))
   } by {
     holding.new_split_composes(held, split, basis, time, factor_at(periods, time))
   }
@@ -131,14 +129,14 @@ pub fn compose_split(periods: [Period], split: Split, basis: Basis, edit out: [P
 // Whether every time's factor is its earlier one, times the split's effect at that time.
 pub spec fn is_composed(after: [Period], before: [Period], split: Split, basis: Time) -> Bool {
   every time: Time {
-    factor_at(after, time).is_product(factor_at(before, time), split.effect(time, basis))
+    factor_at(after, time).is_product(factor_at(before, time), effect_of(split, time, basis))
   }
 }
 
 // Whether `period` is the right one for the time after `count` splits.
 spec fn is_period_after(period: Period, splits: [Split], basis: Basis, count: Int) -> Bool {
   0 <= count <= splits.size
-    and period.opening == (if count == 0 { all_time().opening } else { splits[count - 1] })
+    and period.opening == (if count == 0 { start_of_time } else { splits[count - 1] })
     and is_factor_after(period.multiplier.factor, splits, basis, count)
 }
 

@@ -3,6 +3,8 @@
 // This is here in place of `u64.gcd`, whose claims don't say that it divides anything.
 pub fn gcd(a: u64, b: u64) -> u64 {
   claim result == euclid(a, b).gcd
+
+  // For importers: `Factor.new` divides both terms by this, and neither may come out as 0.
   claim min(a, b) == 0 or 1 <= result <= min(a, b)
 
   var x = a, y = b

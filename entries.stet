@@ -4,7 +4,9 @@ part of splitadjust
 // Writes a reload's splits to the start of `buffer`, with the oldest first, and returns how many
 // there are.
 fn collect(entries: [Split], edit buffer: [NonzeroSplit]) -> Size fails Refused {
+  // For importers: `reload` slices its buffer by the count.
   claim if succeeds { result <= buffer.size }
+
   claim if succeeds { buffer[..result] == timeline.of_entries(entries) }
   claim if succeeds {
     is_loadable(entries, buffer.size) and timeline.is_timeline(buffer[..result])

@@ -2,7 +2,7 @@
 // them all. This file is only for proofs, and knows nothing of how a path stores its factors.
 import ./factor { Factor }
 import ./prices { Bar }
-import ./split { Basis, Split, Time }
+import ./split { Basis, Split, Time, effect_of }
 import ./timeline { is_timeline }
 
 // Whether a factor is the exact product of these splits for a price at `time`: at the adjusted
@@ -107,7 +107,7 @@ pub proof fn new_split_composes(
   earlier: Factor,
 ) {
   spec splits = timeline.with_split(held, split)
-  spec effect = split.effect(time, basis.time())
+  spec effect = effect_of(split, time, basis.time())
 
   require Int.min_value() <= time <= Int.max_value()
   require is_timeline(held), split.is_valid(), is_factor_of(earlier, held, basis, time)
@@ -233,7 +233,7 @@ pub proof fn factor_steps_outward(splits: [Split], basis: Basis, at: Int, near: 
   spec split = splits[at]
   spec is_in_basis = split.effective <= basis.time()
   spec beyond = split.time_beyond(basis)
-  spec effect = split.effect(beyond, basis.time())
+  spec effect = effect_of(split, beyond, basis.time())
 
   require is_timeline(splits), 0 <= at < splits.size
   require is_factor_after(near, splits, basis, if is_in_basis { at + 1 } else { at })

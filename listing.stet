@@ -21,6 +21,7 @@ pub fn nearest_split(periods: [Period], time: Time, basis: Time) -> Split {
   proved require is_ordered(periods), find(periods, time) != find(periods, basis)
   claim timeline.is_nearest(result, splits_of(periods), time, basis)
 
+  // For importers: comparing positions, and not times, shows that `at - 1` is in range.
   at = find(periods, time)
   nearest = if at > find(periods, basis) { at - 1 } else { at }
   prove splits_of(periods)[periods.size - 2 - nearest] == periods[nearest].opening

@@ -2,9 +2,6 @@
 //
 // A list of periods has the newest first, so that a live quote finds its own at once. It ends with
 // the period before every split.
-//
-// The bound on a position that's returned has a claim to itself. An importer's release proves the
-// path's indexes again, and can't use a bound that shares its claim with a harder fact.
 import ./factor { Factor }
 import ./holding
 import ./multiplier { Multiplier }
@@ -13,19 +10,28 @@ import ./split { Basis, NonzeroSplit, Split, Time }
 // A period lasts from the split that opens it until the next one.
 pub data Period { opening: NonzeroSplit, multiplier: Multiplier }
 
-// Returns the only period of an instrument that has never split.
+// This opens the oldest period, and marks it as the one before every split. No real split can be
+// taken for it, since one at the least time is invalid.
+pub const start_of_time: NonzeroSplit = Split {
+  effective: Int.min_value(),
+  new_shares: 1,
+  old_shares: 1,
+}
+
+// Returns the only period of an instrument that has never split. It also fills a path's spare
+// slots, so that two paths with the same splits are equal.
 pub fn all_time() -> Period {
-  Period {
-    opening: Split { effective: Int.min_value(), new_shares: 1, old_shares: 1 },
-    multiplier: Multiplier(Factor.one()),
-  }
+  Period { opening: start_of_time, multiplier: Multiplier(Factor.one()) }
 }
 
 // Returns the position of the period that a time is in.
 pub fn find(periods: [Period], time: Time) -> Size {
   require periods.size >= 1
+
+  // For importers: the position is in range, and there's a time before the next period opens.
   claim result < periods.size
   claim result == 0 or time < periods[result - 1].opening.effective
+
   claim if is_ordered(periods) {
     periods[result].opening.effective <= time
       and every newer in 0..result { time < periods[newer].opening.effective }
@@ -52,7 +58,7 @@ pub fn factor_at(periods: [Period], time: Time) -> Factor {
 // Each period has some time in it, and together they cover all time.
 pub spec fn is_ordered(periods: [Period]) -> Bool {
   periods.size >= 1
-    and periods[periods.size - 1].opening == all_time().opening
+    and periods[periods.size - 1].opening == start_of_time
     and every older in 0..periods.size {
       every newer in 0..older {
         periods[older].opening.effective < periods[newer].opening.effective

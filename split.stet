@@ -20,6 +20,10 @@ pub Split is Shown {
 }
 
 // A split with shares on both sides, so that its ratio makes a factor. A path holds no other kind.
+//
+// For importers: a path's claims say that its splits are valid, which is more, but only a type
+// shows their release that no factor has a term of 0. This leaves out `is_valid`'s rule about time,
+// so that `periods.start_of_time` can be one.
 pub type NonzeroSplit = Split where it.new_shares >= 1 and it.old_shares >= 1
 
 // The shares that adjusted prices are for.
@@ -41,7 +45,7 @@ claim every basis: Basis {
   }
 }
 
-// A split needs shares on both sides of its ratio, and some time before it.
+// Whether a caller may give this split. It has to be a NonzeroSplit, with some time before it.
 internal fn Split.is_valid(self) -> Bool {
   claim result == not (@new_shares == 0 or @old_shares == 0 or @effective == Int.min_value())
 
@@ -54,15 +58,19 @@ internal fn Split.has_ratio_of(self, other: Split) -> Bool {
   u128.mul_wide(@new_shares, other.old_shares) == u128.mul_wide(other.new_shares, @old_shares)
 }
 
-// Returns what this split multiplies a price at `time` by, to restate it in the shares at `basis`.
-internal fn Split.effect(self, time: Time, basis: Time) -> Factor {
-  require @new_shares >= 1, @old_shares >= 1
+// Returns the factor that restates a price from before the split in the shares after it.
+pub fn to_new_shares(split: NonzeroSplit) -> Factor { Factor(split.old_shares, split.new_shares) }
 
+// Returns the factor that restates a price from after the split in the shares before it.
+pub fn to_old_shares(split: NonzeroSplit) -> Factor { Factor(split.new_shares, split.old_shares) }
+
+// Returns what a split multiplies a price at `time` by, to restate it in the shares at `basis`.
+pub fn effect_of(split: NonzeroSplit, time: Time, basis: Time) -> Factor {
   // A holding is worth the same at the adjusted price, in the shares that it is at the basis.
-  claim result.numerator * @shares_at(basis) == result.denominator * @shares_at(time)
+  claim result.numerator * split.shares_at(basis) == result.denominator * split.shares_at(time)
 
-  if time < @effective <= basis { return Factor(@old_shares, @new_shares) }
-  if basis < @effective <= time { return Factor(@new_shares, @old_shares) }
+  if time < split.effective <= basis { return to_new_shares(split) }
+  if basis < split.effective <= time { return to_old_shares(split) }
   Factor.one()
 }
 

@@ -7,6 +7,11 @@ pub module
 part changes, entries
 
 // No data from a feed may bring down a market-data handler.
+//
+// An importer's release proves each index and division in this package again, from types and short
+// claims alone. It can't use a `proved require`, a recursive spec, or a bound that shares its claim
+// with a harder fact. So some bounds are stated on their own, and marked "For importers". Every
+// proof here may pass without one, while a caller's release fails. test/every_call.sh checks that.
 must not panic
 
 import ./batch

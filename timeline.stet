@@ -1,6 +1,9 @@
 // Lists of splits that have the oldest first, in a buffer that the caller owns.
 import ./split { NonzeroSplit, Split, Time }
 
+// An array can't be left blank, so a new buffer is filled with this. It's never read.
+pub const filler: NonzeroSplit = Split { effective: 0, new_shares: 1, old_shares: 1 }
+
 // Returns the split at this time, if there is one.
 pub fn find(splits: [Split], time: Time) -> Split? {
   proved require is_timeline(splits)
@@ -30,7 +33,10 @@ pub fn insert(edit splits: [NonzeroSplit], split: NonzeroSplit) {
 
 fn count_before(splits: [Split], time: Time) -> Size {
   proved require is_timeline(splits)
+
+  // For importers: `insert` moves the splits from this position on.
   claim result <= splits.size
+
   claim result == place_of(splits, time)
 
   splits.partition_point(split => split.effective < time)

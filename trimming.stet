@@ -1,7 +1,9 @@
 // Which of a path's oldest periods can go, without changing a later factor.
 import ./factor { Factor }
 import ./holding
-import ./periods { Period, all_time, factor_at, find, has_exact_factors, is_ordered, splits_of }
+import ./periods {
+  Period, factor_at, find, has_exact_factors, is_ordered, splits_of, start_of_time,
+}
 import ./split { Basis, Time }
 
 // Returns the position of the oldest period that a trim at this cutoff has to keep.
@@ -11,7 +13,10 @@ import ./split { Basis, Time }
 pub fn oldest_needed(periods: [Period], cutoff: Time, basis: Time) -> Size {
   require periods.size >= 1
   proved require is_ordered(periods)
+
+  // For importers: `trim` indexes its slots by this position.
   claim result < periods.size
+
   claim find(periods, cutoff) <= result and can_be_oldest(periods[result], basis)
   claim every at in find(periods, cutoff)..result { not can_be_oldest(periods[at], basis) }
 
@@ -58,7 +63,7 @@ pub proof fn trimming_stays_exact(after: [Period], before: [Period], basis: Basi
   require before.size <= Size.max_items(), is_ordered(before), has_exact_factors(before, basis)
   require 1 <= after.size <= before.size, can_be_oldest(before[last], basis.time())
   require every at in 0..last { after[at] == before[at] }
-  require after[last] == Period { ..before[last], opening: all_time().opening }
+  require after[last] == Period { ..before[last], opening: start_of_time }
 
   claim is_ordered(after) and has_exact_factors(after, basis)
   claim splits_of(after) == splits_of(before)[before.size - after.size..]
