@@ -1,4 +1,8 @@
-// Laws about several calls. This file is only here for its proofs, and users can't import it.
+// Laws about several calls, in the order of README.md's "What's proved", and under its headings.
+// The rest of what it lists is claimed on the calls themselves. This module is only here for its
+// proofs, and users can't import it.
+part capacities, lemmas
+
 import bytes { Bytes }
 import json { Json }
 import ./factor { Factor, Ticks }
@@ -7,95 +11,133 @@ import ./span
 import ./splitadjust { Bar, Basis, PricePath, Quote, Refused, Span, Split, Time }
 import ./timeline
 
-// Applies the factors in turn, and also as one composed factor. Returns both prices, or none if a
-// step had to round or something overflowed.
-pub fn in_turn_and_composed(steps: [Factor], price: Ticks) -> (Ticks, Ticks?)? {
-  claim if result is some((in_turn, at_once)) { at_once == in_turn }
+// ---- Factors ----
 
-  var in_turn = price, composed = Factor.one()
-  for step in steps {
-    // The factors so far, composed, take the first price exactly to the current one.
-    invariant needs_no_rounding(composed, price, in_turn)
+// A path keeps no trace of how it came by its splits.
+pub proof fn same_splits_give_same_prices<capacity>(
+  path: PricePath<capacity>,
+  other: PricePath<capacity>,
+  time: Time,
+  price: Ticks,
+) {
+  require path.basis == other.basis, path.splits() == other.splits()
+  claim path.factor_at(time) == other.factor_at(time)
+  claim adjusted(path, time, price) == adjusted(other, time, price)
 
-    next = try step.apply(in_turn)
-    if i128(next) * step.denominator != i128(in_turn) * step.numerator { return none }
-    product = try composed.compose(step)
-    proof exact_steps_compose(composed, step, product, price, in_turn, next)
-    (in_turn, composed) = (next, product)
+  holding.factor_is_unique(path.factor_at(time), path.splits(), path.basis, time)
+  equal_factors_give_equal_prices(path, other, time, price)
+}
+
+// ---- Changes ----
+
+pub type Request = withdraw(Split) | correct(Split, Split) | reload(List<Split>)
+
+// A batch job that rebuilds only the span is left with no stale price, and a handler that ignores
+// duplicates misses no refusal.
+pub fn change_is_safe_to_follow<capacity>(
+  edit path: PricePath<capacity>,
+  request: Request,
+  history: [Bar],
+  time: Time,
+  price: Ticks,
+) -> Span? {
+  claim if succeeds and not span.covers(result, time) {
+    adjusted(path, time, price) == adjusted(old path, time, price)
   }
 
-  proof exact_price_is_kept(composed, price, in_turn)
-  (in_turn, composed.apply(price))
+  claim if fails Refused(refused) { refused.reason is not :duplicate }
+
+  spec before = path
+  changed = match request {
+    :withdraw(split) => path.withdraw(split, history)
+    :correct(split, replacement) => path.correct(split, replacement, history)
+    :reload(entries) => path.reload(entries, history)
+  }
+
+  prove if not span.covers(changed, time) {
+    adjusted(path, time, price) == adjusted(before, time, price)
+  } by {
+    equal_factors_give_equal_prices(path, before, time, price)
+  }
+
+  changed
 }
 
-spec fn needs_no_rounding(factor: Factor, price: Ticks, adjusted: Ticks) -> Bool {
-  adjusted * factor.denominator == price * factor.numerator
+// Reloading a saved path's splits restores it, whatever the path held, and isn't refused unless a
+// bar overflowed on the saved path too.
+pub fn reload_restores<capacity>(
+  edit path: PricePath<capacity>,
+  saved: PricePath<capacity>,
+  history: [Bar],
+) {
+  proved require path.basis == saved.basis
+  claim succeeds == every bar in history { not bar.overflows(saved.factor_at(bar.time)) }
+  claim if succeeds { path.splits() == saved.splits() }
+
+  splits = saved.splits()
+  prove every count in 0..=splits.size {
+    timeline.of_entries(splits[..count]) == splits[..count]
+  } by {
+    timeline.entries_in_order_are_kept(splits[..count])
+  }
+
+  prove every time: Time { holding.has_factor(splits, saved.basis, time) } by {
+    prove holding.is_factor_of(saved.factor_at(time), splits, saved.basis, time)
+  }
+
+  prove every bar in history {
+    holding.overflows_bar(splits, saved.basis, bar) == bar.overflows(saved.factor_at(bar.time))
+  } by {
+    holding.factor_is_unique(saved.factor_at(bar.time), splits, saved.basis, bar.time)
+  }
+
+  prove timeline.of_entries(splits) == splits
+  _ = path.reload(splits, history)
+  prove path.splits() == splits
+  prove every bar in history { not bar.overflows(saved.factor_at(bar.time)) } by {
+    same_splits_give_same_prices(path, saved, bar.time, 0)
+  }
 }
 
-proof fn exact_steps_compose(
-  a: Factor,
-  b: Factor,
-  product: Factor,
+// ---- Trimming ----
+
+// A handler that trims has nothing to rebuild: each price that it still has is adjusted as it was,
+// on any basis.
+pub fn trim_keeps_prices<capacity>(
+  edit path: PricePath<capacity>,
+  cutoff: Time,
+  time: Time,
   price: Ticks,
-  between: Ticks,
-  last: Ticks,
 ) {
-  require product.is_product(a, b),
-    needs_no_rounding(a, price, between),
-    needs_no_rounding(b, between, last)
-  claim needs_no_rounding(product, price, last)
+  claim if time >= cutoff {
+    adjusted(path, time, price) == adjusted(old path, time, price)
+  }
+
+  // On the latest basis, no old split is left to use up a place.
+  claim if path.basis is :latest {
+    every split in path.splits() { split.effective > cutoff }
+  }
+
+  spec before = path
+  _ = path.trim(cutoff)
+  prove if time >= cutoff { adjusted(path, time, price) == adjusted(before, time, price) } by {
+    equal_factors_give_equal_prices(path, before, time, price)
+  }
 }
 
-proof fn exact_price_is_kept(factor: Factor, price: Ticks, adjusted: Ticks) {
-  require needs_no_rounding(factor, price, adjusted)
-  require Int.min_value() <= price <= Int.max_value(),
-    Int.min_value() <= adjusted <= Int.max_value()
-  claim factor.apply(price) == adjusted
+// ---- Saving ----
+
+// This stands for the record that a caller saves a path in.
+pub data Saved is Json, Bytes { basis: Basis, splits: List<Split> }
+
+// Neither format loses or alters a basis or a split, valid or not. So `reload_restores` holds for
+// what's read back too.
+pub proof fn saving_loses_nothing(saved: Saved) {
+  claim json.try_decode<Saved>(json.encode(saved)) == saved
+  claim bytes.try_decode<Saved>(bytes.encode(saved)) == saved
 }
 
-proof fn rounding_keeps_order(
-  factor: Factor,
-  low: Ticks,
-  high: Ticks,
-  new_low: Ticks,
-  new_high: Ticks,
-) {
-  require factor.rounds_to(low, new_low), factor.rounds_to(high, new_high)
-  claim if low <= high { new_low <= new_high }
-}
-
-// A handler never sees a crossed market, or a negative price, that the feed didn't send.
-pub fn quote_stays_sane<capacity>(path: PricePath<capacity>, raw: Quote) -> Quote {
-  claim if succeeds and raw.bid <= raw.ask { result.bid <= result.ask }
-  claim if succeeds and raw.bid >= 0 { result.bid >= 0 }
-  claim if succeeds and raw.ask >= 0 { result.ask >= 0 }
-
-  path.adjust_quote(raw)
-}
-
-// A trade at the bid is still at the bid, whichever call adjusts it.
-pub fn trade_matches_quote<capacity>(path: PricePath<capacity>, raw: Quote) -> Bool {
-  claim if succeeds { result }
-
-  quote = path.adjust_quote(raw)
-  trade = path.adjust_price(raw.time, raw.bid)
-  trade == quote.bid
-}
-
-// A bar's open and close stay between its low and its high.
-pub proof fn bar_keeps_its_shape(factor: Factor, raw: Bar, bar: Bar) {
-  require bar.is_adjusted(raw, factor)
-  claim if raw.low <= raw.high { bar.low <= bar.high }
-  claim if raw.low <= raw.open <= raw.high { bar.low <= bar.open <= bar.high }
-  claim if raw.low <= raw.close <= raw.high { bar.low <= bar.close <= bar.high }
-
-  // Each pair of prices keeps its order.
-  rounding_keeps_order(factor, raw.low, raw.high, bar.low, bar.high)
-  rounding_keeps_order(factor, raw.low, raw.open, bar.low, bar.open)
-  rounding_keeps_order(factor, raw.open, raw.high, bar.open, bar.high)
-  rounding_keeps_order(factor, raw.low, raw.close, bar.low, bar.close)
-  rounding_keeps_order(factor, raw.close, raw.high, bar.close, bar.high)
-}
+// ---- Prices ----
 
 // Prices that are already in the shares of the basis come back as they were.
 pub proof fn basis_is_unchanged<capacity>(path: PricePath<capacity>, time: Time, price: Ticks) {
@@ -116,11 +158,6 @@ pub proof fn basis_is_unchanged<capacity>(path: PricePath<capacity>, time: Time,
   holding.shares_are_positive(splits, path.basis)
   shares = holding.shares_on(splits, path.basis)
   factor.same_value_is_equal(path.factor_at(time), Factor.one(), shares, shares)
-}
-
-// What `adjust_price` gives, or none if it fails.
-pub fn adjusted<capacity>(path: PricePath<capacity>, time: Time, price: Ticks) -> Ticks? {
-  some(path.adjust_price(time, price)) catch _ { none }
 }
 
 // A chart never jumps at a split: a raw price that moves by just the split's ratio is flat once
@@ -185,211 +222,56 @@ pub proof fn in_turn_has_cases() {
   claim holding.in_turn([forward, backward], :latest, 0, 100) is none
 }
 
-proof fn exact_price_is_given(factor: Factor, price: Int, exact: Int, given: Ticks?) {
-  require exact * factor.denominator == price * factor.numerator, factor.gives(price, given)
-  claim if given is some(ticks) { ticks == exact }
-  claim factor.overflows(price) == not (Int.min_value() <= exact <= Int.max_value())
+// Applies the factors in turn, and also as one composed factor. Returns both prices, or none if a
+// step had to round or something overflowed.
+pub fn in_turn_and_composed(steps: [Factor], price: Ticks) -> (Ticks, Ticks?)? {
+  claim if result is some((in_turn, at_once)) { at_once == in_turn }
+
+  var in_turn = price, composed = Factor.one()
+  for step in steps {
+    // The factors so far, composed, take the first price exactly to the current one.
+    invariant needs_no_rounding(composed, price, in_turn)
+
+    next = try step.apply(in_turn)
+    if i128(next) * step.denominator != i128(in_turn) * step.numerator { return none }
+    product = try composed.compose(step)
+    proof exact_steps_compose(composed, step, product, price, in_turn, next)
+    (in_turn, composed) = (next, product)
+  }
+
+  proof exact_price_is_given(composed, price, in_turn, composed.apply(price))
+  (in_turn, composed.apply(price))
 }
 
-// A path keeps no trace of how it came by its splits.
-pub proof fn same_splits_give_same_prices<capacity>(
-  path: PricePath<capacity>,
-  other: PricePath<capacity>,
-  time: Time,
-  price: Ticks,
-) {
-  require path.basis == other.basis, path.splits() == other.splits()
-  claim path.factor_at(time) == other.factor_at(time)
-  claim adjusted(path, time, price) == adjusted(other, time, price)
+// A handler never sees a crossed market, or a negative price, that the feed didn't send.
+pub fn quote_stays_sane<capacity>(path: PricePath<capacity>, raw: Quote) -> Quote {
+  claim if succeeds and raw.bid <= raw.ask { result.bid <= result.ask }
+  claim if succeeds and raw.bid >= 0 { result.bid >= 0 }
+  claim if succeeds and raw.ask >= 0 { result.ask >= 0 }
 
-  holding.factor_is_unique(path.factor_at(time), path.splits(), path.basis, time)
-  factor.equal_values_round_alike(
-    path.factor_at(time),
-    price,
-    adjusted(path, time, price),
-    other.factor_at(time),
-    price,
-    adjusted(other, time, price),
-  )
+  path.adjust_quote(raw)
 }
 
-pub type Request = withdraw(Split) | correct(Split, Split) | reload(List<Split>)
+// A bar's open and close stay between its low and its high.
+pub proof fn bar_keeps_its_shape(factor: Factor, raw: Bar, bar: Bar) {
+  require bar.is_adjusted(raw, factor)
+  claim if raw.low <= raw.high { bar.low <= bar.high }
+  claim if raw.low <= raw.open <= raw.high { bar.low <= bar.open <= bar.high }
+  claim if raw.low <= raw.close <= raw.high { bar.low <= bar.close <= bar.high }
 
-// A batch job that rebuilds only the span is left with no stale price, and a handler that ignores
-// duplicates misses no refusal.
-pub fn change_is_safe_to_follow<capacity>(
-  edit path: PricePath<capacity>,
-  request: Request,
-  history: [Bar],
-  time: Time,
-  price: Ticks,
-) -> Span? {
-  claim if succeeds and not span.covers(result, time) {
-    adjusted(path, time, price) == adjusted(old path, time, price)
-  }
-
-  claim if fails Refused(refused) { refused.reason is not :duplicate }
-
-  spec before = path
-  changed = match request {
-    :withdraw(split) => path.withdraw(split, history)
-    :correct(split, replacement) => path.correct(split, replacement, history)
-    :reload(entries) => path.reload(entries, history)
-  }
-
-  prove if not span.covers(changed, time) {
-    adjusted(path, time, price) == adjusted(before, time, price)
-  } by {
-    prove path.factor_at(time) == before.factor_at(time)
-    factor.equal_values_round_alike(
-      path.factor_at(time),
-      price,
-      adjusted(path, time, price),
-      before.factor_at(time),
-      price,
-      adjusted(before, time, price),
-    )
-  }
-
-  changed
+  // Each pair of prices keeps its order.
+  rounding_keeps_order(factor, raw.low, raw.high, bar.low, bar.high)
+  rounding_keeps_order(factor, raw.low, raw.open, bar.low, bar.open)
+  rounding_keeps_order(factor, raw.open, raw.high, bar.open, bar.high)
+  rounding_keeps_order(factor, raw.low, raw.close, bar.low, bar.close)
+  rounding_keeps_order(factor, raw.close, raw.high, bar.close, bar.high)
 }
 
-// Reloading a saved path's splits restores it, whatever the path held, and isn't refused unless a
-// bar overflowed on the saved path too.
-pub fn reload_restores<capacity>(
-  edit path: PricePath<capacity>,
-  saved: PricePath<capacity>,
-  history: [Bar],
-) {
-  proved require path.basis == saved.basis
-  claim succeeds == every bar in history { not bar.overflows(saved.factor_at(bar.time)) }
-  claim if succeeds { path.splits() == saved.splits() }
+// A trade at the bid is still at the bid, whichever call adjusts it.
+pub fn trade_matches_quote<capacity>(path: PricePath<capacity>, raw: Quote) -> Bool {
+  claim if succeeds { result }
 
-  splits = saved.splits()
-  prove every count in 0..=splits.size {
-    timeline.of_entries(splits[..count]) == splits[..count]
-  } by {
-    timeline.entries_in_order_are_kept(splits[..count])
-  }
-
-  prove every time: Time { holding.has_factor(splits, saved.basis, time) } by {
-    prove holding.is_factor_of(saved.factor_at(time), splits, saved.basis, time)
-  }
-
-  prove every bar in history {
-    holding.overflows_bar(splits, saved.basis, bar) == bar.overflows(saved.factor_at(bar.time))
-  } by {
-    holding.factor_is_unique(saved.factor_at(bar.time), splits, saved.basis, bar.time)
-  }
-
-  prove timeline.of_entries(splits) == splits
-  _ = path.reload(splits, history)
-  prove path.splits() == splits
-  prove every bar in history { not bar.overflows(saved.factor_at(bar.time)) } by {
-    same_splits_give_same_prices(path, saved, bar.time, 0)
-  }
-}
-
-// This stands for the record that a caller saves a path in.
-pub data Saved is Json, Bytes { basis: Basis, splits: List<Split> }
-
-// Neither format loses or alters a basis or a split, valid or not. So `reload_restores` holds for
-// what's read back too.
-pub proof fn saving_loses_nothing(saved: Saved) {
-  claim json.try_decode<Saved>(json.encode(saved)) == saved
-  claim bytes.try_decode<Saved>(bytes.encode(saved)) == saved
-}
-
-// A handler that trims has nothing to rebuild: each price that it still has is adjusted as it was,
-// on any basis.
-pub fn trim_keeps_prices<capacity>(
-  edit path: PricePath<capacity>,
-  cutoff: Time,
-  time: Time,
-  price: Ticks,
-) {
-  claim if time >= cutoff {
-    adjusted(path, time, price) == adjusted(old path, time, price)
-  }
-
-  // On the latest basis, no old split is left to use up a place.
-  claim if path.basis is :latest {
-    every split in path.splits() { split.effective > cutoff }
-  }
-
-  spec before = path
-  _ = path.trim(cutoff)
-  prove if time >= cutoff { adjusted(path, time, price) == adjusted(before, time, price) } by {
-    factor.equal_values_round_alike(
-      path.factor_at(time),
-      price,
-      adjusted(path, time, price),
-      before.factor_at(time),
-      price,
-      adjusted(before, time, price),
-    )
-  }
-}
-
-// A generic function is only proved at the sizes that something calls it with. So this list is the
-// capacities at which `PricePath` and the laws above are proved, and README.md repeats it.
-pub fn proved_capacities(
-  basis: Basis,
-  splits: [Split],
-  request: Request,
-  quote: Quote,
-  bars: [Bar],
-) {
-  use_everything<0>(basis, splits, request, quote, bars)
-  use_everything<1>(basis, splits, request, quote, bars)
-  use_everything<2>(basis, splits, request, quote, bars)
-  use_everything<3>(basis, splits, request, quote, bars)
-  use_everything<4>(basis, splits, request, quote, bars)
-  use_everything<8>(basis, splits, request, quote, bars)
-  use_everything<16>(basis, splits, request, quote, bars)
-  use_everything<32>(basis, splits, request, quote, bars)
-  use_everything<64>(basis, splits, request, quote, bars)
-  use_everything<128>(basis, splits, request, quote, bars)
-}
-
-// A new method or law has to be called here, or it won't be proved at those capacities.
-fn use_everything<capacity>(
-  basis: Basis,
-  splits: [Split],
-  request: Request,
-  quote: Quote,
-  bars: [Bar],
-) {
-  // Nothing that a feed sends can crash a handler, or hang it.
-  claim never panics
-  claim terminates
-
-  var path = PricePath<capacity>(basis), out = copy bars
-  for split in splits { path.add(split, bars) }
-  saved = copy path
-  _ = change_is_safe_to_follow(edit path, request, bars, quote.time, quote.bid)
-  trim_keeps_prices(edit path, quote.time, quote.time, quote.bid)
-  reload_restores(edit path, saved, bars)
-  _ = path.splits()
-  _ = path.factor_at(quote.time)
-  _ = adjusted(path, quote.time, quote.bid)
-  _ = quote_stays_sane(path, quote)
-  _ = trade_matches_quote(path, quote)
-  path.adjust_bars(bars, edit out)
-
-  // These steps prove nothing here. They're what has each law proved at this capacity.
-  proof path_matches_in_turn(path, path.splits(), quote.time, quote.bid)
-
-  // Any path has the same splits as itself.
-  proof same_splits_give_same_prices(path, path, quote.time, quote.bid)
-
-  // An `as_of` path's own time is always on its basis.
-  if basis is :as_of(then) {
-    proof basis_is_unchanged(path, then, quote.bid)
-  }
-
-  // A price of 0 has moved by any ratio.
-  for split in path.splits() {
-    proof no_jump_at_a_split(path, split, 0, 0)
-  }
+  quote = path.adjust_quote(raw)
+  trade = path.adjust_price(raw.time, raw.bid)
+  trade == quote.bid
 }
