@@ -177,12 +177,12 @@ A reload sorts its list by insertion, so one of many thousands of splits is much
 - A bid that was at or below its ask stays so, and a bar's open and close stay between its low and high.
 
 **Running**
-- Adjusting, adding, withdrawing, correcting, reloading and trimming never allocate or free memory. The compiler checks that in this package's native build, and not for JavaScript. To have it checked in your own build, put `claim never allocates` and `claim never frees` on your handler, as test/importer.sh does.
+- Adjusting, adding, withdrawing, correcting, reloading and trimming never allocate or free memory. The compiler checks that in this package's native build, and not for JavaScript. To have it checked in your own build, put `claim never allocates` and `claim never frees` on your handler, as test/callers_claims.sh does.
 - No call panics, given arguments of the right types and an `out` as long as `bars`. That size, and that a `Factor`'s terms aren't zero, are checked at run time where the caller hasn't proved them.
 - Changing a path and adjusting always come to an end.
 
 ### Where the proofs stop
-What's said above about a path is proved at capacities **0, 1, 2, 3, 4, 8, 16, 32, 64 and 128**. Any other capacity runs the same source, and the arithmetic underneath is proved for any number of splits. To prove a call at yours, put a claim on your own function that makes it, as test/importer.sh does at 20.
+What's said above about a path is proved at capacities **0, 1, 2, 3, 4, 8, 16, 32, 64 and 128**. Any other capacity runs the same source, and the arithmetic underneath is proved for any number of splits. To prove a call at yours, put a claim on your own function that makes it, as test/callers_claims.sh does at 20.
 
 The proofs assume that there's enough stack. Every change but a trim builds a second copy of the path there, so at a huge capacity, such as 400,000, it can run out and panic. At a million, a release refuses a function that holds one, as too large for the stack.
 

@@ -11,7 +11,7 @@ part changes, entries
 // An importer's release proves each index and division in this package again, from types and short
 // claims alone. It can't use a `proved require`, a recursive spec, or a bound that shares its claim
 // with a harder fact. So some bounds are stated on their own, and marked "For importers". Every
-// proof here may pass without one, while a caller's release fails. test/every_call.sh checks that.
+// proof here may pass without one, while a caller's release fails. test/no_guards.sh checks that.
 must not panic
 
 import ./batch

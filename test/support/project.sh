@@ -9,22 +9,16 @@ stet new "$work/importer" tool empty
 cd "$work/importer"
 stet add "$package" market/splitadjust
 
-# A check that fails sets this and lets the others run, so a script has to test it.
-failed=0
-
-# Prints README.md's nth example.
-readme_example() {
-  awk -v n="$1" '/^```/ { inside = /stet/ && ++seen == n; next } inside' "$package/README.md"
+# The first check that fails ends the script, so none can be overlooked.
+fail() {
+  echo "$1" >&2
+  exit 1
 }
 
 # Releases src/main.stet, and checks what the released program prints. $1 is its name in a report.
 expect_release() {
-  if ! stet release > "$work/log" 2>&1; then
-    echo "$1 wasn't released:"
-    cat "$work/log"
-    failed=1
-  elif ! printed=$(out/main) || [ "$printed" != "$2" ]; then
-    echo "$1 failed, or printed the wrong thing: $printed"
-    failed=1
-  fi
+  stet release > "$work/log" 2>&1 || fail "$1 wasn't released: $(cat "$work/log")"
+  printed=$(out/main 2> "$work/log") || fail "$1 failed: $(cat "$work/log")"
+  [ ! -s "$work/log" ] || fail "$1 logged something: $(cat "$work/log")"
+  [ "$printed" = "$2" ] || fail "$1 printed the wrong thing: $printed"
 }

@@ -1,6 +1,6 @@
 #!/bin/sh
-# Releases a program that makes every public call, at capacities that proved.stet lists and at some
-# that it doesn't. It has claims of its own, as README.md advises, and it must not panic.
+# Checks that no public call leaves a guard in an importer, at capacities that capacities.stet lists
+# and at some that it doesn't. The program has claims of its own, must not panic, and is released.
 . test/support/project.sh
 
 cat > src/main.stet <<'STET'
@@ -49,19 +49,13 @@ STET
 
 # A method that's added to the package has to be called above.
 for name in $(sed -nE 's/^pub (inline )?fn (PricePath|Factor)\.([a-z_]+).*/\3/p' "$package"/*.stet); do
-  if ! grep -q "\.$name(" src/main.stet; then
-    echo "The program never calls $name"
-    failed=1
-  fi
+  grep -q "\.$name(" src/main.stet || fail "The program never calls $name"
 done
 
 # The package's own proof may show that a guard never fails, but an importer can't count on that.
 stet check -v > "$work/guards"
 if grep '^deps/' "$work/guards"; then
-  echo "The package leaves those guards in an importer"
-  failed=1
+  fail "The package leaves those guards in an importer"
 fi
 
 expect_release 'The program that makes every call' 'full [315] [315] [315] [315]'
-
-[ "$failed" = 0 ]

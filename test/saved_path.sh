@@ -36,5 +36,3 @@ stet accept
 restored='[2 for 1 at time 10, 6 for 2 at time 20, 1 for 10 at time 30] [17, 33, 100, 10]'
 expect_release 'The program that saves a path' "$restored
 $restored"
-
-[ "$failed" = 0 ]
