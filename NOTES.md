@@ -23,7 +23,7 @@ These are the ones that neither SPEC.md nor README.md gives.
 **What's refused**
 - The adjusted history can "no longer be represented exactly" only when a factor, or an adjusted price of a bar that the caller passes, would need more than 64 bits. Rounding is no reason to refuse.
 - A bar that overflows already blocks any change that leaves it overflowing, even one that doesn't affect it or changes no factor.
-- Each added split has to fit with those that are already there, in its factors and in `history`, so near the 64-bit limit the same splits can be accepted in one order and refused in another.
+- Each added split has to fit with those that are already there, in its factors and in the history, so near the 64-bit limit the same splits can be accepted in one order and refused in another.
 - A 1 for 1 split is accepted, and uses a place in the path.
 
 **Which reason a refusal gives**
@@ -34,4 +34,4 @@ These are the ones that neither SPEC.md nor README.md gives.
 **Which split a refusal names**
 - A refusal has the split as the caller wrote it, so 6 for 2 and not the 3 for 1 that it matched.
 - A correction names the old split if that fails its check, and otherwise the replacement.
-- A reload names its first bad entry. For a factor, it names the first split, going outward from the basis, beyond which the factor doesn't fit, and the earlier in time if there's one on each side. For history, it names the split nearest the bar, of those between that bar and the basis.
+- A reload names its first entry that's `:invalid`, is a `:conflict` with the first entry at its time, or finds the path `:full`. For a factor, it names the first split, going outward from the basis, beyond which the factor doesn't fit, and the earlier in time if there's one on each side. For history, it names the split nearest the bar, of those between that bar and the basis.

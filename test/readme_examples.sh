@@ -59,3 +59,7 @@ expect_edited 3 's/trim(5)/trim(0)/' 1 '' 'a composed factor would overflow 64 b
 
 use_example 4
 expect_release 'Example 4' '[6 for 2 at time 20] 33'
+
+# A release proves this one's claims.
+use_example 5
+expect_release 'Example 5' '151 152'
