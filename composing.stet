@@ -148,11 +148,12 @@ proof fn periods_after_are_exact(periods: [Period], splits: [Split], basis: Basi
 
   claim is_ordered(periods) and splits_of(periods) == splits and has_exact_factors(periods, basis)
 
-  // A time's period follows just the splits that are in effect then.
   prove every time: Time {
     holding.is_factor_of(factor_at(periods, time), splits, basis, time)
   } by {
     at = find(periods, time)
+
+    // A time's period follows just the splits that are in effect then.
     prove holding.is_after(splits, splits.size - at, time)
   }
 }

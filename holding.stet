@@ -145,6 +145,7 @@ proof fn ratios_multiply(
   claim composed.is_product(a, b)
     == (composed.numerator * (a_bottom * b_bottom) == composed.denominator * (a_top * b_top))
 
+  // Over one denominator, this is a step from the first ratio by the second.
   ratio_steps(composed, a, b, a_top * b_top, a_top * b_bottom, a_bottom * b_bottom, b_top, b_bottom)
 }
 
@@ -381,7 +382,6 @@ proof fn in_turn_keeps_worth(splits: [Split], basis: Basis, time: Time, price: I
   split = splits.last() else return
   earlier = splits[..splits.size - 1]
   in_turn_keeps_worth(earlier, basis, time, price)
-  prove splits.without(splits.size - 1) == earlier
   shares_without(splits, splits.size - 1, basis, time)
   between = in_turn(earlier, basis, time, price) else return
   ticks = in_turn(splits, basis, time, price) else return

@@ -259,10 +259,14 @@ pub proof fn bar_keeps_its_shape(factor: Factor, raw: Bar, bar: Bar) {
   claim if raw.low <= raw.open <= raw.high { bar.low <= bar.open <= bar.high }
   claim if raw.low <= raw.close <= raw.high { bar.low <= bar.close <= bar.high }
 
-  // Each pair of prices keeps its order.
+  // The low and the high keep their order.
   rounding_keeps_order(factor, raw.low, raw.high, bar.low, bar.high)
+
+  // So does the open with each of them.
   rounding_keeps_order(factor, raw.low, raw.open, bar.low, bar.open)
   rounding_keeps_order(factor, raw.open, raw.high, bar.open, bar.high)
+
+  // So does the close.
   rounding_keeps_order(factor, raw.low, raw.close, bar.low, bar.close)
   rounding_keeps_order(factor, raw.close, raw.high, bar.close, bar.high)
 }
