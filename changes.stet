@@ -249,7 +249,7 @@ pub fn PricePath.trim<capacity>(edit self, cutoff: Time) -> Size {
   // The periods that stay keep their factors, and the oldest now reaches back through all time.
   kept = trimming.oldest_needed(@periods(), cutoff, @basis.time())
   dropped = @split_count - kept
-  @slots[kept].opening = periods.start_of_time
+  @slots[kept].opening = periods.start_of_time()
   @slots[kept + 1..].fill(periods.all_time())
   @split_count = kept
   proof trimming.trimming_stays_exact(@slots[..kept + 1], before.periods(), @basis)

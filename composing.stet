@@ -70,7 +70,7 @@ pub fn compose_all(splits: [NonzeroSplit], basis: Basis, edit out: [Period]) -> 
 fn period_after(splits: [NonzeroSplit], count: Size, factor: Factor) -> Period {
   require count <= splits.size
 
-  opening = if count == 0 { start_of_time } else { splits[count - 1] }
+  opening = if count == 0 { start_of_time() } else { splits[count - 1] }
   Period { opening, multiplier: Multiplier(factor) }
 }
 
@@ -136,7 +136,7 @@ pub spec fn is_composed(after: [Period], before: [Period], split: Split, basis: 
 // Whether `period` is the right one for the time after `count` splits.
 spec fn is_period_after(period: Period, splits: [Split], basis: Basis, count: Int) -> Bool {
   0 <= count <= splits.size
-    and period.opening == (if count == 0 { start_of_time } else { splits[count - 1] })
+    and period.opening == (if count == 0 { start_of_time() } else { splits[count - 1] })
     and is_factor_after(period.multiplier.factor, splits, basis, count)
 }
 

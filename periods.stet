@@ -10,18 +10,16 @@ import ./split { Basis, NonzeroSplit, Split, Time }
 // A period lasts from the split that opens it until the next one.
 pub data Period { opening: NonzeroSplit, multiplier: Multiplier }
 
-// This opens the oldest period, and marks it as the one before every split. No real split can be
-// taken for it, since one at the least time is invalid.
-pub const start_of_time: NonzeroSplit = Split {
-  effective: Int.min_value(),
-  new_shares: 1,
-  old_shares: 1,
+// Returns the opening of the oldest period, which marks it as the one before every split. No real
+// split can be taken for it, since one at the least time is invalid.
+pub fn start_of_time() -> NonzeroSplit {
+  Split { effective: Int.min_value(), new_shares: 1, old_shares: 1 }
 }
 
 // Returns the only period of an instrument that has never split. It also fills a path's spare
 // slots, so that two paths with the same splits are equal.
 pub fn all_time() -> Period {
-  Period { opening: start_of_time, multiplier: Multiplier(Factor.one()) }
+  Period { opening: start_of_time(), multiplier: Multiplier(Factor.one()) }
 }
 
 // Returns the position of the period that a time is in.
@@ -58,7 +56,7 @@ pub fn factor_at(periods: [Period], time: Time) -> Factor {
 // Each period has some time in it, and together they cover all time.
 pub spec fn is_ordered(periods: [Period]) -> Bool {
   periods.size >= 1
-    and periods[periods.size - 1].opening == start_of_time
+    and periods[periods.size - 1].opening == start_of_time()
     and every older in 0..periods.size {
       every newer in 0..older {
         periods[older].opening.effective < periods[newer].opening.effective

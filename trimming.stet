@@ -63,7 +63,7 @@ pub proof fn trimming_stays_exact(after: [Period], before: [Period], basis: Basi
   require before.size <= Size.max_items(), is_ordered(before), has_exact_factors(before, basis)
   require 1 <= after.size <= before.size, can_be_oldest(before[last], basis.time())
   require every at in 0..last { after[at] == before[at] }
-  require after[last] == Period { ..before[last], opening: start_of_time }
+  require after[last] == Period { ..before[last], opening: start_of_time() }
 
   claim is_ordered(after) and has_exact_factors(after, basis)
   claim splits_of(after) == splits_of(before)[before.size - after.size..]
