@@ -9,10 +9,7 @@ pub fn adjust_bars(periods: [Period], bars: [Bar], edit out: [Bar]) -> Size? {
   require periods.size >= 1, out.size == bars.size
   proved require is_ordered(periods)
   spec written = result else bars.size
-
-  // For importers: a caller may look up the bar that overflowed.
   claim if result is some(bad) { bad < bars.size }
-
   claim if result is some(bad) { bars[bad].overflows(factor_at(periods, bars[bad].time)) }
   claim every i in 0..written {
     out[i].is_adjusted(bars[i], factor_at(periods, bars[i].time))
